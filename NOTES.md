@@ -1,0 +1,18 @@
+# Notes
+
+## Open questions about the spec
+- **What is "the loose layer" of a swatch with three layers?** Both the top one and the top two are
+  loose groups. So a swatch that students color always has just two layers. Three layers appear only
+  where students mend a hard swatch, since in two layers about half of all crossings are repairs.
+- **How alike is a look-alike pair?** If the two differed at one crossing, spotting the difference
+  would give the repair away. They differ at four, of which one is a repair.
+- **How small is a swatch?** It's square, with 6 to 12 threads each way. Three layers need six, and
+  more than twelve would be too fine to color.
+
+## Rules that must always hold
+1. In every pair, one swatch holds together and the other lifts apart, and the key says which.
+2. A group is called loose only if it lies on top at every crossing with the remaining threads.
+3. The key lists every single-crossing repair, and nothing that isn't one.
+4. On a hard sheet, each thread goes both over and under.
+5. A student who is asked to color the loose layer has just one right answer.
+6. The pictures show the weaves that the key is about, crossing for crossing.
