@@ -1,0 +1,98 @@
+// A swatch of plain overs and unders, and the names of its parts.
+
+pub const max_size = 12
+
+// The number of threads each way.
+pub type SwatchSize = Int where 1 <= it <= max_size
+
+// A column counted from the left, or a row counted from the top.
+pub type Position = Int where 0 <= it < max_size
+
+// A warp runs down a column, and a weft runs along a row.
+pub type Thread = warp(Position) | weft(Position)
+
+pub data Crossing { column: Position, row: Position }
+
+pub type Weave { pub readonly size: SwatchSize, warp_on_top: Set<Crossing> }
+
+pub fn Weave.new(size: SwatchSize, is_warp_on_top: fn(Crossing) -> Bool) -> Weave {
+  blank = Weave { size, warp_on_top: Set() }
+  Weave { size, warp_on_top: Set.of(blank.crossings().filter(is_warp_on_top)) }
+}
+
+pub spec fn Weave.has_thread(self, thread: Thread) -> Bool {
+  match thread {
+    :warp(column) => column < @size
+    :weft(row) => row < @size
+  }
+}
+
+pub spec fn Weave.has_crossing(self, crossing: Crossing) -> Bool {
+  crossing.column < @size and crossing.row < @size
+}
+
+// Returns the warps from left to right, and then the wefts from top to bottom.
+pub fn Weave.threads(self) -> List<Thread> {
+  claim every thread: Thread { result.has(thread) == @has_thread(thread) }
+
+  var threads = List<Thread>()
+  for column in 0..@size { threads.push(:warp(column)) }
+  for row in 0..@size { threads.push(:weft(row)) }
+  threads
+}
+
+// Returns the crossings in the order of their names: A1, A2, and so on.
+pub fn Weave.crossings(self) -> List<Crossing> {
+  claim every crossing: Crossing { result.has(crossing) == @has_crossing(crossing) }
+
+  var crossings = List<Crossing>()
+  for column in 0..@size {
+    invariant every done: Crossing {
+      crossings.has(done) == (done.column < column and done.row < @size)
+    }
+
+    for row in 0..@size {
+      invariant every done: Crossing {
+        crossings.has(done)
+          == ((done.column < column and done.row < @size)
+            or (done.column == column and done.row < row))
+      }
+
+      crossings.push(Crossing { column, row })
+    }
+  }
+
+  crossings
+}
+
+pub fn Weave.is_warp_on_top(self, crossing: Crossing) -> Bool { @warp_on_top.has(crossing) }
+
+pub fn Weave.top(self, crossing: Crossing) -> Thread {
+  if @is_warp_on_top(crossing) { :warp(crossing.column) } else { :weft(crossing.row) }
+}
+
+pub fn Weave.bottom(self, crossing: Crossing) -> Thread {
+  if @is_warp_on_top(crossing) { :weft(crossing.row) } else { :warp(crossing.column) }
+}
+
+// Returns this weave with over and under swapped at one crossing.
+pub fn Weave.flipped(self, crossing: Crossing) -> Weave {
+  claim result.size == @size
+  claim every other: Crossing {
+    (result.is_warp_on_top(other) != @is_warp_on_top(other)) == (other == crossing)
+  }
+
+  var warp_on_top = copy @warp_on_top
+  if not warp_on_top.swap_remove(crossing) { warp_on_top.add(crossing) }
+  Weave { size: @size, warp_on_top }
+}
+
+// Warps are lettered from A, and wefts are numbered from 1.
+pub fn Thread.label(self) -> Text {
+  match self {
+    :warp(column) => "{Char(u8('A' + column))}"
+    :weft(row) => "{row + 1}"
+  }
+}
+
+pub fn Crossing.label(self) -> Text { Thread.warp(@column).label() + Thread.weft(@row).label() }
