@@ -27,6 +27,7 @@ pub spec fn holds_together(weave: Weave) -> Bool {
 // the threads that hold those down, and so on.
 fn lifted_with(weave: Weave, start: Thread) -> Group {
   claim result.has(start) and lies_on_top(weave, result)
+  claim every thread in result { thread == start or weave.has_thread(thread) }
   claim every group: Group {
     if group.has(start) and lies_on_top(weave, group) {
       every thread in result { group.has(thread) }
@@ -55,4 +56,88 @@ pub fn is_sound(weave: Weave) -> Bool {
   }
 
   true
+}
+
+// Returns each crossing where swapping over and under makes a weave that holds together.
+pub fn repairs(weave: Weave) -> List<Crossing> {
+  claim every crossing: Crossing {
+    result.has(crossing)
+      == (weave.has_crossing(crossing) and holds_together(weave.flipped(crossing)))
+  }
+
+  weave.crossings().filter(crossing => is_sound(weave.flipped(crossing)))
+}
+
+// Whether lifting any thread of the layer brings up all of it.
+pub spec fn is_one_piece(weave: Weave, layer: Group) -> Bool {
+  every group: Group {
+    if lies_on_top(weave, group) and (any thread in layer { group.has(thread) }) {
+      every thread in layer { group.has(thread) }
+    }
+  }
+}
+
+// Whether each thread is in a layer, and no layer is empty, is held down by one below it, or could
+// be pulled apart any further.
+pub spec fn are_layers(weave: Weave, layers: [Group]) -> Bool {
+  (every thread: Thread {
+    weave.has_thread(thread) == any layer in layers { layer.has(thread) }
+  })
+    and (every layer in layers { not layer.is_empty() and is_one_piece(weave, layer) })
+    and are_stacked(weave, layers)
+}
+
+spec fn are_stacked(weave: Weave, layers: [Group]) -> Bool {
+  every lower in 0..layers.size {
+    every upper in 0..lower {
+      (every thread in layers[upper] { not layers[lower].has(thread) })
+        and every crossing: Crossing {
+          if weave.has_crossing(crossing) and layers[upper].has(weave.bottom(crossing)) {
+            not layers[lower].has(weave.top(crossing))
+          }
+        }
+    }
+  }
+}
+
+// Pulls a weave apart as far as it will go, and returns its layers from the top down.
+pub fn layers(weave: Weave) -> List<Group> {
+  claim are_layers(weave, result)
+
+  var found = List<Group>(), removed = Group()
+  while not weave.threads().all(thread => removed.has(thread)) {
+    invariant lies_on_top(weave, removed)
+    invariant every thread: Thread {
+      removed.has(thread) == any layer in found { layer.has(thread) }
+    }
+
+    invariant every thread in removed { weave.has_thread(thread) }
+    invariant every layer in found { not layer.is_empty() and is_one_piece(weave, layer) }
+    invariant are_stacked(weave, found)
+
+    layer = top_layer(weave, removed)
+    removed.add_all(layer)
+    found.push(layer)
+  }
+
+  found
+}
+
+// Returns a layer that nothing holds down once `removed` has been lifted off.
+fn top_layer(weave: Weave, removed: Group) -> Group {
+  claim not result.is_empty() and is_one_piece(weave, result)
+  claim every thread in result { weave.has_thread(thread) and not removed.has(thread) }
+  claim every crossing: Crossing {
+    if weave.has_crossing(crossing) and result.has(weave.bottom(crossing)) {
+      result.has(weave.top(crossing)) or removed.has(weave.top(crossing))
+    }
+  }
+
+  for start in weave.threads() {
+    if removed.has(start) { continue }
+    layer = lifted_with(weave, start).difference(removed)
+    if layer.all(thread => lifted_with(weave, thread).has(start)) { return layer }
+  }
+
+  panic("whatever is left of a weave has a top layer")
 }

@@ -15,3 +15,48 @@ test "every 3 by 3 weave is sound just when no group is loose" {
   weave = numbered(3, u64(each(0..512)))
   expect is_sound(weave) == loose_groups(weave).is_empty()
 }
+
+fn labels(weave: Weave, group: Group) -> Text {
+  weave.threads().filter(thread => group.has(thread)).map(thread => thread.label()).join("")
+}
+
+fn layer_labels(text: Str) -> Text {
+  weave = draft(text)
+  layers(weave).map(layer => labels(weave, layer)).join(" ")
+}
+
+fn repair_labels(text: Str) -> Text {
+  repairs(draft(text)).map(crossing => crossing.label()).join(" ")
+}
+
+test "layers come from the top down" {
+  expect layer_labels("|- -|") == "AB12"
+  expect layer_labels(double_cloth) == "AC13 BD24"
+  expect layer_labels("|-| ||- |-|") == "A BC123"
+  expect layer_labels("|| ||") == "A B 1 2"
+}
+
+test "double cloth is mended wherever its layers cross, and two free threads can't be mended" {
+  expect repair_labels(double_cloth) == "A2 A4 B1 B3 C2 C4 D1 D3"
+  expect repair_labels("|-| ||- |-|") == "A1 A2 A3"
+  expect repair_labels("|||- ||-| |||- ||-|") == ""
+}
+
+type SmallSize = Int where 1 <= it <= 4
+
+test "layers and repairs agree with trying every group" (size: SmallSize, number: u16) {
+  weave = numbered(size, number)
+  loose = loose_groups(weave)
+  found = layers(weave)
+
+  var lifted = Group()
+  for layer in found[..found.size - 1] {
+    lifted.add_all(layer)
+    expect loose.has(lifted)
+  }
+
+  expect found.sum(layer => layer.size) == 2 * size
+  expect found.all(layer => loose.all(group => group.has_all(layer) or not group.has_any(layer)))
+  expect repairs(weave)
+    == weave.crossings().filter(crossing => loose_groups(weave.flipped(crossing)).is_empty())
+}
