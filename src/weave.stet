@@ -96,3 +96,16 @@ pub fn Thread.label(self) -> Text {
 }
 
 pub fn Crossing.label(self) -> Text { Thread.warp(@column).label() + Thread.weft(@row).label() }
+
+// Follows a thread from its start, and says at each crossing whether it goes over.
+pub fn Weave.overs(self, thread: Thread) -> List<Bool> {
+  List.filled_by(@size, at => @top(thread.crossing_at(at)) == thread)
+}
+
+// Returns where this thread meets the one at `position` in the other direction.
+pub fn Thread.crossing_at(self, position: Position) -> Crossing {
+  match self {
+    :warp(column) => Crossing { column, row: position }
+    :weft(row) => Crossing { column: position, row }
+  }
+}

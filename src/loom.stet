@@ -1,0 +1,126 @@
+// Weaves random swatches that are meant for puzzles. It only proposes them, and puzzle.stet checks
+// each one.
+import random { Rng }
+import ./lifting
+import ./weave { Crossing, Weave }
+
+// Three layers of two threads each need six.
+pub type PuzzleSize = Int where 6 <= it <= weave.max_size
+
+// How the threads are shared among the layers.
+pub table Structure | layer_count: Int {
+  free_thread       | 2  // One thread lies on top of the cloth.
+  small_frame       | 2  // Two warps and two wefts are woven only with each other.
+  double_cloth      | 2  // Two interleaved layers have half of the threads each.
+  triple_cloth      | 3
+}
+
+// The layer of each thread, where 0 is the top.
+data Plan { warps: List<Int>, wefts: List<Int> }
+
+// A float is a stretch where a thread stays over or stays under. A longer one catches the eye.
+const longest_quiet_float = 3
+
+const twins_to_compare = 12
+
+// Returns a weave that lifts apart into the layers of this structure.
+pub fn separable(edit rng: Rng, size: PuzzleSize, structure: Structure) -> Weave {
+  plan = make_plan(edit rng, size, structure)
+  scrambled(edit rng, plain_layers(size, plan))
+}
+
+fn make_plan(edit rng: Rng, size: PuzzleSize, structure: Structure) -> Plan {
+  match structure {
+    :free_thread => {
+      with_one = with_some_on_top(edit rng, size, 1)
+      without = List.filled(size, 1)
+      if rng.below(2) == 0 {
+        Plan { warps: with_one, wefts: without }
+      } else {
+        Plan { warps: without, wefts: with_one }
+      }
+    }
+    :small_frame => Plan {
+      warps: with_some_on_top(edit rng, size, 2),
+      wefts: with_some_on_top(edit rng, size, 2),
+    }
+    :double_cloth | :triple_cloth => Plan {
+      warps: interleaved(edit rng, size, structure.layer_count),
+      wefts: interleaved(edit rng, size, structure.layer_count),
+    }
+  }
+}
+
+fn with_some_on_top(edit rng: Rng, size: PuzzleSize, count: Int) -> List<Int> {
+  var layers = List.filled_by(size, at => if at < count { 0 } else { 1 })
+  rng.shuffle(edit layers)
+  layers
+}
+
+// Shares the threads evenly, with at most two of a layer side by side.
+fn interleaved(edit rng: Rng, size: PuzzleSize, layer_count: Int) -> List<Int> {
+  var layers = List.filled_by(size, at => at % layer_count)
+  loop {
+    rng.shuffle(edit layers)
+    if layers.chunks_by(layer => layer).all(run => run.size <= 2) { return layers }
+  }
+}
+
+// Stacks the layers, and makes each a plain weave, which holds with two threads or more each way.
+fn plain_layers(size: PuzzleSize, plan: Plan) -> Weave {
+  Weave.new(size, crossing => {
+    warp_layer = plan.warps[crossing.column]
+    weft_layer = plan.wefts[crossing.row]
+    if warp_layer != weft_layer { return warp_layer < weft_layer }
+
+    warps_before = plan.warps[..crossing.column].count(layer => layer == warp_layer)
+    wefts_before = plan.wefts[..crossing.row].count(layer => layer == weft_layer)
+    (warps_before + wefts_before) % 2 == 0
+  })
+}
+
+// Flips random crossings, wherever that leaves the layers as they are and the floats no longer.
+fn scrambled(edit rng: Rng, take start: Weave) -> Weave {
+  layers = lifting.layers(start)
+  crossings = start.crossings()
+  var current = start
+  for _ in 0..crossings.size {
+    next = current.flipped(crossings[rng.below(crossings.size)])
+    if float_excess(next) <= float_excess(current) and lifting.layers(next) == layers {
+      current = next
+    }
+  }
+
+  current
+}
+
+// Adds up how far the floats run past a quiet length.
+fn float_excess(swatch: Weave) -> Int {
+  var excess = 0
+  for thread in swatch.threads() {
+    for float in swatch.overs(thread).chunks_by(is_over => is_over) {
+      excess += max(float.size - longest_quiet_float, 0)
+    }
+  }
+
+  excess
+}
+
+// Returns a sound look-alike of `original`. It differs at one of the repairs and at three decoys,
+// so that spotting the differences doesn't solve the puzzle. It shows just as much warp, and of
+// several such twins it's the one whose floats are most alike.
+pub fn sound_twin(edit rng: Rng, original: Weave, repairs: [Crossing]) -> Weave {
+  decoys = original.crossings().filter(crossing => not repairs.has(crossing))
+  var twins = List<Weave>()
+  while twins.size < twins_to_compare {
+    changes = rng.sample(repairs, 1) + rng.sample(decoys, 3)
+    if changes.count(crossing => original.is_warp_on_top(crossing)) != 2 { continue }
+
+    var twin = copy original
+    for crossing in changes { twin = twin.flipped(crossing) }
+    if lifting.is_sound(twin) { twins.push(twin) }
+  }
+
+  excess = float_excess(original)
+  twins.min_by(twin => (float_excess(twin) - excess).abs()) else panic("twins were just made")
+}

@@ -1,0 +1,36 @@
+import random
+
+fn layer_sizes(swatch: Weave) -> List<Int> { lifting.layers(swatch).map(layer => layer.size) }
+
+test "each structure has its own layers" {
+  var rng = random.new(each(0..5))
+  expect layer_sizes(separable(edit rng, 6, :free_thread)) == [1, 11]
+  expect layer_sizes(separable(edit rng, 7, :small_frame)) == [4, 10]
+  expect layer_sizes(separable(edit rng, 8, :double_cloth)) == [8, 8]
+  expect layer_sizes(separable(edit rng, 6, :triple_cloth)) == [4, 4, 4]
+  expect layer_sizes(separable(edit rng, 8, :triple_cloth)) == [6, 6, 4]
+}
+
+test "a twin shows as much warp, and just one of its four differences is a repair" {
+  var rng = random.new(each(0..3))
+  original = separable(edit rng, each(6, 9), each(Structure.all))
+  repairs = lifting.repairs(original)
+  twin = sound_twin(edit rng, original, repairs)
+
+  changes = original.crossings().filter(crossing => twin.top(crossing) != original.top(crossing))
+  expect lifting.is_sound(twin)
+  expect changes.size == 4
+  expect changes.count(crossing => twin.is_warp_on_top(crossing)) == 2
+  expect changes.count(crossing => repairs.has(crossing)) == 1
+}
+
+test "different seeds give different swatches" {
+  structure = each(Structure.all)
+  var seen = List<Weave>()
+  for seed in 0..10 {
+    var rng = random.new(seed)
+    seen.push_unique(separable(edit rng, 6, structure))
+  }
+
+  expect seen.size == 10
+}
