@@ -58,12 +58,16 @@ pub fn is_sound(weave: Weave) -> Bool {
   true
 }
 
-// Returns each crossing where swapping over and under makes a weave that holds together.
-pub fn repairs(weave: Weave) -> List<Crossing> {
-  claim every crossing: Crossing {
-    result.has(crossing)
+// Whether `listed` has just the crossings where swapping over and under makes the weave hold.
+pub spec fn are_all_repairs(weave: Weave, listed: [Crossing]) -> Bool {
+  every crossing: Crossing {
+    listed.has(crossing)
       == (weave.has_crossing(crossing) and holds_together(weave.flipped(crossing)))
   }
+}
+
+pub fn repairs(weave: Weave) -> List<Crossing> {
+  claim are_all_repairs(weave, result)
 
   weave.crossings().filter(crossing => is_sound(weave.flipped(crossing)))
 }
@@ -121,6 +125,43 @@ pub fn layers(weave: Weave) -> List<Group> {
   }
 
   found
+}
+
+pub proof fn top_layer_is_loose(weave: Weave, stack: [Group]) {
+  require are_layers(weave, stack), stack.size >= 2
+
+  claim is_loose(weave, stack[0]) and not holds_together(weave)
+}
+
+// Whether every loose group has the same threads as `answer`.
+pub spec fn is_only_loose_group(weave: Weave, answer: Group) -> Bool {
+  every group: Group {
+    if is_loose(weave, group) {
+      every thread: Thread {
+        if weave.has_thread(thread) { group.has(thread) == answer.has(thread) }
+      }
+    }
+  }
+}
+
+pub proof fn two_layers_part_one_way(weave: Weave, stack: [Group]) {
+  require are_layers(weave, stack), stack.size == 2
+
+  claim is_only_loose_group(weave, stack[0])
+
+  // The bottom layer can't come up alone, since the top one crosses it: at A1, or else where one of
+  // the two layers first meets A or 1.
+  upper = stack[0].key_at(0)
+  lower = stack[1].key_at(0)
+  prove holds_down(weave, stack[0], stack[1], Crossing { column: 0, row: 0 })
+    or holds_down(weave, stack[0], stack[1], upper.crossing_at(0))
+    or holds_down(weave, stack[0], stack[1], lower.crossing_at(0))
+}
+
+spec fn holds_down(weave: Weave, upper: Group, lower: Group, crossing: Crossing) -> Bool {
+  weave.has_crossing(crossing)
+    and upper.has(weave.top(crossing))
+    and lower.has(weave.bottom(crossing))
 }
 
 // Returns a layer that nothing holds down once `removed` has been lifted off.

@@ -1,0 +1,112 @@
+// A look-alike pair with its answers. Only this module can make one, so its claims hold for all
+// that a sheet or a key shows.
+import random { Rng }
+import ./lifting { Group, are_layers, holds_together, is_loose }
+import ./loom { PuzzleSize, Structure }
+import ./weave { Crossing, Thread, Weave }
+
+pub table Level | default_size: PuzzleSize {
+  easy          | 6
+  medium        | 7
+  hard          | 8
+}
+
+pub type Task = color | mend
+pub type Side = left | right
+
+pub type Puzzle {
+  pub readonly level: Level,
+  pub readonly task: Task,
+  pub readonly sound: Weave,
+  pub readonly separable: Weave,
+  pub readonly separable_side: Side,
+  pub readonly layers: List<Group>,
+  pub readonly repairs: List<Crossing>,
+}
+  claim holds_together(@sound) and not holds_together(@separable)
+  claim are_layers(@separable, @layers)
+  claim @layers.size >= 2 and is_loose(@separable, @layers[0])
+  claim if @task == :color { lifting.is_only_loose_group(@separable, @layers[0]) }
+  claim not @repairs.is_empty() and lifting.are_all_repairs(@separable, @repairs)
+  claim if @level == :hard {
+    has_no_obvious_thread(@sound) and has_no_obvious_thread(@separable)
+  }
+
+// Whether each thread goes over somewhere and under somewhere.
+spec fn has_no_obvious_thread(swatch: Weave) -> Bool {
+  every thread: Thread {
+    if swatch.has_thread(thread) {
+      (any at: Crossing { swatch.has_crossing(at) and swatch.top(at) == thread })
+        and (any at: Crossing { swatch.has_crossing(at) and swatch.bottom(at) == thread })
+    }
+  }
+}
+
+fn goes_over_and_under(swatch: Weave) -> Bool {
+  claim if result { has_no_obvious_thread(swatch) }
+
+  crossings = swatch.crossings()
+  swatch.threads().all(thread => {
+    crossings.any(at => swatch.top(at) == thread)
+      and crossings.any(at => swatch.bottom(at) == thread)
+  })
+}
+
+// In two layers, any crossing between them is a repair. In three, only the top and the bottom will
+// do.
+table structure_for(level: Level, task: Task) -> Structure {
+  :easy   | _      => :free_thread
+  :medium | _      => :small_frame
+  :hard   | :color => :double_cloth
+  :hard   | :mend  => :triple_cloth
+}
+
+pub fn Puzzle.new(edit rng: Rng, level: Level, task: Task, size: PuzzleSize) -> Puzzle {
+  claim result.level == level and result.task == task
+
+  separable = loom.separable(edit rng, size, structure_for(level, task))
+  sound = loom.sound_twin(edit rng, separable, lifting.repairs(separable))
+  side: Side = if rng.below(2) == 0 { :left } else { :right }
+  checked(level, task, sound, separable, side) else panic("the loom wove an unfair puzzle")
+}
+
+// Works out the answers, or returns none if this pair wouldn't be a fair puzzle.
+fn checked(level: Level, task: Task, sound: Weave, separable: Weave, side: Side) -> Puzzle? {
+  claim if result is some(puzzle) { puzzle.level == level and puzzle.task == task }
+
+  layers = lifting.layers(separable)
+  repairs = lifting.repairs(separable)
+  if not lifting.is_sound(sound) or layers.size < 2 or repairs.is_empty() { return none }
+  if task == :color and layers.size > 2 { return none }
+  if level == :hard and not (goes_over_and_under(sound) and goes_over_and_under(separable)) {
+    return none
+  }
+
+  proof lifting.top_layer_is_loose(separable, layers)
+  if task == :color {
+    proof lifting.two_layers_part_one_way(separable, layers)
+  }
+
+  Puzzle { level, task, sound, separable, separable_side: side, layers, repairs }
+}
+
+pub fn Puzzle.swatch(self, side: Side) -> read Weave {
+  claim holds_together(result) == (side != @separable_side)
+
+  if side == @separable_side { @separable } else { @sound }
+}
+
+// What a teacher chooses. The same choices always give the same puzzles.
+pub data Lesson { level: Level, size: PuzzleSize, seed: u64 }
+
+// Returns the puzzles of one page.
+pub fn Lesson.puzzles(self) -> List<Puzzle> {
+  claim every puzzle in result { puzzle.level == @level }
+
+  var rng = random.new(@seed), puzzles = List<Puzzle>()
+  for task in [Task.color, Task.color, Task.mend] {
+    puzzles.push(Puzzle(edit rng, @level, task, @size))
+  }
+
+  puzzles
+}

@@ -1,0 +1,63 @@
+import ./drafts { draft, loose_groups }
+
+fn is_fair(level: Level, task: Task, sound: Str, separable: Str) -> Bool {
+  checked(level, task, draft(sound), draft(separable), :left) is not none
+}
+
+test "an unfair pair is refused" {
+  twill = "||-- -||- --|| |--|"
+  double_cloth = "|--- |||- --|- |-||"
+  free_thread = "||-- |-|- |--| ||-|"
+  three_layers = "||-| |-|| ---- ||--"
+  two_free_threads = "|||- ||-| |||- ||-|"
+
+  expect is_fair(:hard, :color, twill, double_cloth)
+  expect not is_fair(:easy, :color, twill, twill)
+  expect not is_fair(:easy, :color, double_cloth, double_cloth)
+  expect is_fair(:easy, :color, twill, free_thread)
+  expect not is_fair(:hard, :color, twill, free_thread)
+  expect is_fair(:easy, :mend, twill, three_layers)
+  expect not is_fair(:easy, :color, twill, three_layers)
+  expect not is_fair(:easy, :mend, twill, two_free_threads)
+}
+
+test "a page's answers agree with trying every group" {
+  lesson = Lesson { level: each(Level.all), size: 6, seed: u64(each(0..3)) }
+  for puzzle in lesson.puzzles() {
+    loose = loose_groups(puzzle.separable)
+    expect loose_groups(puzzle.sound).is_empty()
+    expect loose.has(puzzle.layers[0])
+    if puzzle.task == :color { expect loose.size == 1 }
+    expect puzzle.repairs == puzzle.separable.crossings()
+      .filter(crossing => { loose_groups(puzzle.separable.flipped(crossing)).is_empty() })
+  }
+}
+
+test "every level and size makes a page, where hard threads go both over and under" {
+  lesson = Lesson { level: each(Level.all), size: each(6..=12), seed: 1 }
+  puzzles = lesson.puzzles()
+  expect puzzles.map(puzzle => puzzle.task) == [:color, :color, :mend]
+  for puzzle in puzzles {
+    for swatch in [puzzle.sound, puzzle.separable] {
+      expect swatch.size == lesson.size
+      if lesson.level != :hard { continue }
+      for thread in swatch.threads() {
+        expect swatch.overs(thread).has(true) and swatch.overs(thread).has(false)
+      }
+    }
+  }
+}
+
+test "any seed makes a puzzle" (seed: u64, level: Level, task: Task) {
+  var rng = random.new(seed)
+  expect Puzzle(edit rng, level, task, 6).separable.size == 6
+}
+
+test "the separable swatch is on the left about half of the time" {
+  var rng = random.new(1), on_left = 0
+  for _ in 0..100 {
+    if Puzzle(edit rng, :easy, :color, 6).separable_side == :left { on_left += 1 }
+  }
+
+  expect 35 <= on_left <= 65
+}
