@@ -1,0 +1,70 @@
+// The layout that a sheet and its key share. Lengths are in quarters of a millimeter.
+import markup
+import ./puzzle { Lesson }
+import ./ribbons
+import ./weave { Weave }
+
+// A page is as wide as A4 and as tall as US Letter, so that it fits on either.
+const width = 840
+const height = 1116
+const margin = 48
+const header_height = 156
+const row_height = 308
+
+// The room for labels above a swatch and to its left, in the units of its grid.
+const label_room = 24
+
+// Returns a whole SVG file. Each row is drawn from the left margin, under a rule.
+pub fn document(
+  lesson: Lesson,
+  title: Str,
+  introduction: [Str],
+  corner: Str,
+  rows: [Html],
+) -> Text {
+  right = width - margin
+  var body = paragraph(margin, 106, 13, introduction)
+  for index, row in rows {
+    body.add("""
+      <g class='puzzle' transform='translate({margin} {header_height + index * row_height})'>
+      <line x2='{right - margin}' stroke='#b9b0a3'/>
+      <text y='36' font-size='28' font-weight='bold'>{index + 1}</text>
+      {row}</g>
+
+      """)
+  }
+
+  svg: Html = """
+    <svg xmlns='http://www.w3.org/2000/svg' width='210mm' height='279mm' viewBox='0 0 {width} {height}' font-family='Helvetica, Arial, sans-serif' fill='#2b2622'>
+    <title>{title}</title>
+    {ribbons.gradients}<rect width='{width}' height='{height}' fill='#fff'/>
+    <text x='{margin}' y='76' font-family='Georgia, serif' font-size='32' font-weight='bold'>{title}</text>
+    <text x='{right}' y='52' font-size='11' text-anchor='end'>{lesson.level.name}, {lesson.size} × {lesson.size}, seed {lesson.seed}</text>
+    <text x='{right}' y='76' font-size='13' text-anchor='end'>{corner}</text>
+    {body}</svg>
+
+    """
+  svg.xml()
+}
+
+// Writes lines of text, with the first one's baseline at y.
+pub fn paragraph(x: Int, y: Int, font_size: Int, lines: [Str]) -> Html {
+  var parts = List<Html>()
+  for index, line in lines {
+    baseline = y + index * (font_size + 4)
+    parts.push("<text x='{x}' y='{baseline}' font-size='{font_size}'>{line}</text>\n")
+  }
+
+  Html.join(parts)
+}
+
+// Labels a drawing of a swatch, and fits it in the square whose corner is at x, y.
+pub fn figure(swatch: Weave, drawing: Html, x: Int, y: Int, side: Int) -> Html {
+  extent = label_room + swatch.size * ribbons.pitch + ribbons.fringe
+  scale = (F64(side) / F64(extent)).to_fixed(3)
+  """
+    <g class='swatch' transform='translate({x} {y}) scale({scale}) translate({label_room} {label_room})'>
+    {drawing}{ribbons.labels(swatch, swatch.threads())}</g>
+
+    """
+}

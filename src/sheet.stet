@@ -1,0 +1,68 @@
+// The page that students get. It's drawn from the swatches and the tasks, and not from the answers.
+import markup
+import ./page
+import ./puzzle { Lesson, Puzzle, Task }
+import ./ribbons { Dye }
+import ./weave { Weave }
+
+// These are pale enough to color over.
+const undyed = Dye { warp: "#f8e7c0", weft: "#d9e7ef" }
+
+const swatch_side = 264
+
+pub fn draw(lesson: Lesson, puzzles: [Puzzle]) -> Text {
+  introduction: [Str] = [
+    "In each pair, one swatch holds together. The other has a loose layer: a group of threads that lies on top at every",
+    "crossing with the remaining threads, so that it could be lifted clean off. To find it, pick a thread and imagine lifting it.",
+    "Which threads lie on it and have to come too? Which lie on those?",
+  ]
+  rows = puzzles.map(puzzle => row(puzzle.task, puzzle.swatch(:left), puzzle.swatch(:right)))
+  page.document(
+    lesson,
+    "Will the Carpet Hold?",
+    introduction,
+    "Name ________________________",
+    rows,
+  )
+}
+
+fn row(task: Task, left: Weave, right: Weave) -> Html {
+  Html.join([instructions(task), choice(left, 190), choice(right, 480)])
+}
+
+fn instructions(task: Task) -> Html {
+  heading: Str = match task {
+    :color => "Color it"
+    :mend => "Mend it"
+  }
+
+  details: [Str] = match task {
+    :color => ["Color every thread of its", "loose layer."]
+    :mend => [
+      "Circle one crossing where",
+      "swapping over and under",
+      "would make it all hold.",
+      "Take care: it may have",
+      "more than two layers.",
+      "",
+      "Letter ____ Number ____",
+    ]
+  }
+
+  """
+    <text x='28' y='36' font-size='17' font-weight='bold'>{heading}</text>
+    {page.paragraph(0, 66, 13, ["Check the box under the", "swatch that lifts apart."])}
+    {page.paragraph(0, 112, 13, details)}
+    """
+}
+
+// Draws a swatch with a box to check below it.
+fn choice(swatch: Weave, x: Int) -> Html {
+  drawing = ribbons.draw(swatch, swatch.threads(), thread => undyed.color_of(thread))
+  """
+    {page.figure(swatch, drawing, x, 8, swatch_side)}
+    <rect x='{x + 104}' y='282' width='14' height='14' rx='2' fill='none' stroke='#2b2622'/>
+    <text x='{x + 125}' y='294' font-size='13'>lifts apart</text>
+
+    """
+}
