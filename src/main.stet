@@ -1,11 +1,12 @@
 // carpet [--level LEVEL] [--size N] [--seed N] [--out FOLDER]
 import cli
 import io
+import ./answer_key
 import ./loom { PuzzleSize }
 import ./puzzle { Lesson, Level }
 import ./sheet
 
-// Saves a sheet of weaving puzzles as SVG, and prints its name.
+// Saves a sheet of weaving puzzles and its answer key as SVG, and prints their names.
 data Options {
   level: Level = :medium,  // how well the loose layer is hidden
   size: PuzzleSize?,       // threads each way (6, 7 or 8 by default, from easy to hard)
@@ -26,8 +27,14 @@ fn file_name(lesson: Lesson, kind: Str) -> Text {
 fn save_pages(lesson: Lesson, folder: Path) {
   puzzles = lesson.puzzles()
   io.make_folders(folder)
-  path: Path = "{folder}/{file_name(lesson, "sheet")}"
-  io.save(path, sheet.draw(lesson, puzzles))
+
+  // The key comes first, so that a run that fails never leaves a sheet without its answers.
+  save("{folder}/{file_name(lesson, "key")}", answer_key.draw(lesson, puzzles))
+  save("{folder}/{file_name(lesson, "sheet")}", sheet.draw(lesson, puzzles))
+}
+
+fn save(path: Path, svg: Str) {
+  io.save(path, svg)
   Console.print("{path}")
 }
 

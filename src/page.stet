@@ -4,24 +4,20 @@ import ./puzzle { Lesson }
 import ./ribbons
 import ./weave { Weave }
 
+const title = "Will the Carpet Hold?"
+
 // A page is as wide as A4 and as tall as US Letter, so that it fits on either.
 const width = 840
 const height = 1116
 const margin = 48
 const header_height = 156
-const row_height = 308
+pub const row_height = 308
 
 // The room for labels above a swatch and to its left, in the units of its grid.
-const label_room = 24
+pub const label_room = 24
 
 // Returns a whole SVG file. Each row is drawn from the left margin, under a rule.
-pub fn document(
-  lesson: Lesson,
-  title: Str,
-  introduction: [Str],
-  corner: Str,
-  rows: [Html],
-) -> Text {
+pub fn document(lesson: Lesson, introduction: [Str], corner: Str, rows: [Html]) -> Text {
   right = width - margin
   var body = paragraph(margin, 106, 13, introduction)
   for index, row in rows {

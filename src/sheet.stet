@@ -17,13 +17,7 @@ pub fn draw(lesson: Lesson, puzzles: [Puzzle]) -> Text {
     "Which threads lie on it and have to come too? Which lie on those?",
   ]
   rows = puzzles.map(puzzle => row(puzzle.task, puzzle.swatch(:left), puzzle.swatch(:right)))
-  page.document(
-    lesson,
-    "Will the Carpet Hold?",
-    introduction,
-    "Name ________________________",
-    rows,
-  )
+  page.document(lesson, introduction, "Name ________________________", rows)
 }
 
 fn row(task: Task, left: Weave, right: Weave) -> Html {
