@@ -18,15 +18,26 @@ pub table Structure | layer_count: Int {
 // The layer of each thread, where 0 is the top.
 data Plan { warps: List<Int>, wefts: List<Int> }
 
-// A float is a stretch where a thread stays over or stays under. A longer one catches the eye.
-const longest_quiet_float = 3
+fn Plan.layer_count(self) -> Int { Set.of(@warps + @wefts).size }
 
-const twins_to_compare = 12
+// A float is a stretch where a thread stays over or stays under. A longer one catches the eye.
+// With a limit of 3, few twins are as quiet as their originals, which gives the sound one away.
+const longest_quiet_float = 4
+
+const cloths_to_compare = 8
+const twins_to_compare = 60
 
 // Returns a weave that lifts apart into the layers of this structure.
 pub fn separable(edit rng: Rng, size: PuzzleSize, structure: Structure) -> Weave {
-  plan = make_plan(edit rng, size, structure)
-  scrambled(edit rng, plain_layers(size, plan))
+  // Interleaved layers are meant to be hard to spot, so those get the quietest of several tries.
+  tries = if structure is :double_cloth | :triple_cloth { cloths_to_compare } else { 1 }
+  var cloths = List<Weave>()
+  for _ in 0..tries {
+    plan = make_plan(edit rng, size, structure)
+    cloths.push(scrambled(edit rng, plain_layers(edit rng, size, plan)))
+  }
+
+  cloths.min_by(float_excess) else panic("cloths were just made")
 }
 
 fn make_plan(edit rng: Rng, size: PuzzleSize, structure: Structure) -> Plan {
@@ -67,7 +78,10 @@ fn interleaved(edit rng: Rng, size: PuzzleSize, layer_count: Int) -> List<Int> {
 }
 
 // Stacks the layers, and makes each a plain weave, which holds with two threads or more each way.
-fn plain_layers(size: PuzzleSize, plan: Plan) -> Weave {
+fn plain_layers(edit rng: Rng, size: PuzzleSize, plan: Plan) -> Weave {
+  // Scrambling can't change a layer of two threads each way, so each starts over or under by
+  // chance.
+  phases = List.filled_by(plan.layer_count(), _ => rng.below(2))
   Weave.new(size, crossing => {
     warp_layer = plan.warps[crossing.column]
     weft_layer = plan.wefts[crossing.row]
@@ -75,7 +89,7 @@ fn plain_layers(size: PuzzleSize, plan: Plan) -> Weave {
 
     warps_before = plan.warps[..crossing.column].count(layer => layer == warp_layer)
     wefts_before = plan.wefts[..crossing.row].count(layer => layer == weft_layer)
-    (warps_before + wefts_before) % 2 == 0
+    (phases[warp_layer] + warps_before + wefts_before) % 2 == 0
   })
 }
 
@@ -94,16 +108,22 @@ fn scrambled(edit rng: Rng, take start: Weave) -> Weave {
   current
 }
 
-// Adds up how far the floats run past a quiet length.
-fn float_excess(swatch: Weave) -> Int {
-  var excess = 0
+fn float_lengths(swatch: Weave) -> List<Int> {
+  var lengths = List<Int>()
   for thread in swatch.threads() {
-    for float in swatch.overs(thread).chunks_by(is_over => is_over) {
-      excess += max(float.size - longest_quiet_float, 0)
-    }
+    for float in swatch.overs(thread).chunks_by(is_over => is_over) { lengths.push(float.size) }
   }
 
-  excess
+  lengths
+}
+
+fn longest_float(swatch: Weave) -> Int {
+  float_lengths(swatch).max() else panic("a swatch has threads")
+}
+
+// Adds up how far the floats run past a quiet length.
+fn float_excess(swatch: Weave) -> Int {
+  float_lengths(swatch).sum(length => max(length - longest_quiet_float, 0))
 }
 
 // Returns a sound look-alike of `original`. It differs at one of the repairs and at three decoys,
@@ -121,6 +141,8 @@ pub fn sound_twin(edit rng: Rng, original: Weave, repairs: [Crossing]) -> Weave 
     if lifting.is_sound(twin) { twins.push(twin) }
   }
 
+  longest = longest_float(original)
   excess = float_excess(original)
-  twins.min_by(twin => (float_excess(twin) - excess).abs()) else panic("twins were just made")
+  twins.min_by(twin => ((longest_float(twin) - longest).abs(), (float_excess(twin) - excess).abs()))
+    else panic("twins were just made")
 }

@@ -34,3 +34,15 @@ test "different seeds give different swatches" {
 
   expect seen.size == 10
 }
+
+test "the longest float seldom tells a hard pair apart" {
+  structure = each(Structure.double_cloth, Structure.triple_cloth)
+  var rng = random.new(1), told_apart = 0
+  for _ in 0..20 {
+    original = separable(edit rng, 8, structure)
+    twin = sound_twin(edit rng, original, lifting.repairs(original))
+    if longest_float(twin) != longest_float(original) { told_apart += 1 }
+  }
+
+  expect told_apart <= 3
+}
