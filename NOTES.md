@@ -16,3 +16,10 @@
 4. On a hard sheet, each thread goes both over and under.
 5. A student who is asked to color the loose layer has just one right answer.
 6. The pictures show the weaves that the key is about, crossing for crossing.
+
+## Other rules
+- The two swatches of a pair show the same amount of warp, and are chosen to have floats of like length.
+- Which side lifts apart is random for each pair, so a page may have all three on one side.
+- Warps are lettered from the left and wefts numbered from the top, so a crossing has a name like C4.
+- The key is saved before the sheet. A file of the same name is replaced, and a missing folder is made.
+- A wrong option exits with 2, and a page that can't be saved with 1.

@@ -1,3 +1,42 @@
 # Will the Carpet Hold
 
-A maker of weaving puzzles. SPEC.md says what it's to do, and NOTES.md has its rules.
+Some weaves look sound even though a group of threads could be lifted clean off the rest. This command
+makes a page of three such puzzles for a weaving class. Each is a look-alike pair of swatches, one sound
+and one separable. Students color the loose layer in two of them, and mend the third by changing one
+crossing. The answer key lists every repair, and shows the layers pulled apart.
+
+    stet build
+    tmp/main
+    tmp/main --level hard --size 10 --seed 7 --out class
+
+Each run saves two SVG pages and prints their names, here `class/carpet-hard-10x10-7-key.svg` and
+`class/carpet-hard-10x10-7-sheet.svg`. Print them from a browser, on A4 or US Letter.
+
+| `--level` | Default size | What's loose |
+|-|-|-|
+| `easy` | 6 × 6 | One thread, which never goes under |
+| `medium` (the default) | 7 × 7 | Two warps and two wefts, woven only with each other |
+| `hard` | 8 × 8 | One of two interleaved cloths, or one of three in the swatch to mend |
+
+`--size` is from 6 to 12. Without `--seed` you get new puzzles, and the page shows the seed that makes
+them again.
+
+## What's proved
+For any weave:
+- It's called sound exactly when no group of threads lies on top at every crossing with the rest.
+- Its layers hold each thread once, no layer is held down by a lower one, and none could be pulled
+  apart further. So the top one of several is loose, and the top one of two is the only loose group.
+- The repairs that are found are exactly the crossings where one swap makes it hold.
+
+## What's checked on every run
+The swatches are random, so each pair is checked before it's drawn, and the program stops if one fails.
+It's proved that no puzzle can skip this check, and that in one that passes:
+- One swatch holds and the other doesn't, and there's at least one repair.
+- A swatch to color has just one loose group.
+- If it's hard, each thread of both swatches goes both over and under.
+
+## What's only tested
+- That the pages show those weaves and answers. test/pages.py, which needs Python 3, solves sheets of
+  each level and size from the drawn ribbons alone, and compares the key's words, dots and layers.
+- That a pair which passes the check is always found, and that its two swatches look alike.
+- The options, the file names and the exit codes.
