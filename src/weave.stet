@@ -47,10 +47,6 @@ pub fn Weave.crossings(self) -> List<Crossing> {
 
   var crossings = List<Crossing>()
   for column in 0..@size {
-    invariant every done: Crossing {
-      crossings.has(done) == (done.column < column and done.row < @size)
-    }
-
     for row in 0..@size {
       invariant every done: Crossing {
         crossings.has(done)
