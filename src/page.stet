@@ -1,4 +1,4 @@
-// The layout that a sheet and its key share. Lengths are in quarters of a millimeter.
+// The layout that a sheet and its key share.
 import markup
 import ./puzzle { Lesson }
 import ./ribbons
@@ -6,7 +6,7 @@ import ./weave { Weave }
 
 const title = "Will the Carpet Hold?"
 
-// A page is as wide as A4 and as tall as US Letter, so that it fits on either.
+// This prints at 189 by 251 mm, which fits inside a browser's margins on A4 and on US Letter.
 const width = 840
 const height = 1116
 const margin = 48
@@ -31,7 +31,7 @@ pub fn document(lesson: Lesson, introduction: [Str], corner: Str, rows: [Html]) 
   }
 
   svg: Html = """
-    <svg xmlns='http://www.w3.org/2000/svg' width='210mm' height='279mm' viewBox='0 0 {width} {height}' font-family='Helvetica, Arial, sans-serif' fill='#2b2622'>
+    <svg xmlns='http://www.w3.org/2000/svg' width='189mm' height='251mm' viewBox='0 0 {width} {height}' font-family='Helvetica, Arial, sans-serif' fill='#2b2622'>
     <title>{title}</title>
     {ribbons.gradients}<rect width='{width}' height='{height}' fill='#fff'/>
     <text x='{margin}' y='76' font-family='Georgia, serif' font-size='32' font-weight='bold'>{title}</text>
