@@ -38,5 +38,6 @@ It's proved that no puzzle can skip this check, and that in one that passes:
 ## What's only tested
 - That the pages show those weaves and answers. test/pages.py, which needs Python 3, solves sheets of
   each level and size from the drawn ribbons alone, and compares the key's words, dots and layers.
+- Reading which thread is on top at a crossing, which the proofs take as their starting point.
 - That a pair which passes the check is always found, and that its two swatches look alike.
 - The options, the file names and the exit codes.
