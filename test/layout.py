@@ -1,0 +1,105 @@
+"""Reads an SVG file, and works out where on the page each of its marks lands."""
+import re
+import xml.etree.ElementTree as xml
+from typing import NamedTuple
+
+
+class Box(NamedTuple):
+    left: float
+    top: float
+    right: float
+    bottom: float
+
+    @staticmethod
+    def around(points):
+        xs, ys = zip(*points)
+        return Box(min(xs), min(ys), max(xs), max(ys))
+
+    def contains(self, other):
+        return Box.around([self[:2], self[2:], other[:2], other[2:]]) == self
+
+    def overlaps(self, other):
+        across = self.left < other.right and other.left < self.right
+        return across and self.top < other.bottom and other.top < self.bottom
+
+
+def then(outer, inner):
+    """Returns the matrix that applies `inner`, and then `outer`."""
+    a, b, c, d, e, f = outer
+    g, h, i, j, x, y = inner
+    linear = a * g + c * h, b * g + d * h, a * i + c * j, b * i + d * j
+    return *linear, a * x + c * y + e, b * x + d * y + f
+
+
+def matrices(transform):
+    for name, arguments in re.findall(r"(\w+)\(([^)]*)\)", transform):
+        match name, [float(word) for word in arguments.split()]:
+            case "translate", [x, y]:
+                yield 1, 0, 0, 1, x, y
+            case "scale", [factor]:
+                yield factor, 0, 0, factor, 0, 0
+            case "matrix", [*matrix]:
+                yield matrix
+            case _:
+                raise ValueError(f"can't follow {transform}")
+
+
+class Mark:
+    """An element, with the box that it fills on the page. A text's box is just its anchor."""
+
+    def __init__(self, element, matrix=(1, 0, 0, 1, 0, 0)):
+        for step in matrices(element.get("transform", "")):
+            matrix = then(matrix, step)
+        self.matrix = matrix
+        self.tag = element.tag.rpartition("}")[2]
+        self.text = element.text or ""
+        self.get = element.get
+        self.children = [Mark(child, matrix) for child in element]
+        points = [self.on_page(x, y) for x, y in self.corners()]
+        for child in self.children:
+            points += [child.box[:2], child.box[2:]] if child.box else []
+        self.box = Box.around(points) if points else None
+
+    def numbers(self, *names):
+        return [float(self.get(name, 0)) for name in names]
+
+    def on_page(self, x, y):
+        return then(self.matrix, (1, 0, 0, 1, x, y))[4:]
+
+    def corners(self):
+        match self.tag:
+            case "rect":
+                x, y, width, height = self.numbers("x", "y", "width", "height")
+                return [(x, y), (x + width, y), (x, y + height), (x + width, y + height)]
+            case "circle":
+                x, y, radius = self.numbers("cx", "cy", "r")
+                return [(x - radius, y - radius), (x + radius, y + radius)]
+            case "line":
+                return [self.numbers("x1", "y1"), self.numbers("x2", "y2")]
+            case "path":
+                x, y, drop = map(float, re.fullmatch(r"M(\S+) (\S+) v(\S+)", self.get("d")).groups())
+                return [(x, y), (x, y + drop)]
+            case "text":
+                return [self.numbers("x", "y")]
+        return []
+
+    def descendants(self):
+        """Yields the marks inside this one, in the order that they're painted."""
+        for child in self.children:
+            yield child
+            yield from child.descendants()
+
+    def find(self, tag, kind=None):
+        return [m for m in self.descendants() if m.tag == tag and kind in (None, m.get("class"))]
+
+
+def downward(marks):
+    return sorted(marks, key=lambda mark: (mark.box.top, mark.box.left))
+
+
+def rightward(marks):
+    return sorted(marks, key=lambda mark: mark.box.left)
+
+
+def read(path):
+    return Mark(xml.parse(path).getroot())
