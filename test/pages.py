@@ -11,6 +11,11 @@ import subprocess
 import layout
 from layout import Box, downward, rightward
 
+DIRECTIONS = {
+    "Color it": "Color every thread of its loose layer.",
+    "Mend it": "Circle one crossing where swapping over and under would make it all hold.",
+}
+
 
 def own(parent, tag):
     return [mark for mark in parent.children if mark.tag == tag]
@@ -49,9 +54,15 @@ class Picture:
         x, y, width, height = ribbon.numbers("x", "y", "width", "height")
         return x < self.columns[warp] < x + width and y < self.rows[weft] < y + height
 
-    def nearest(self, x, y):
-        warp = min(self.columns, key=lambda name: abs(self.columns[name] - x))
-        return warp + min(self.rows, key=lambda name: abs(self.rows[name] - y))
+    def crossing_under(self, dot):
+        x, y, radius = dot.numbers("cx", "cy", "r")
+        [warp] = [name for name, at in self.columns.items() if abs(at - x) <= radius]
+        [weft] = [name for name, at in self.rows.items() if abs(at - y) <= radius]
+        return warp + weft
+
+    def colors(self):
+        """Returns the thread and the color that show at each crossing."""
+        return [(self.top[at], fill) for at, fill in self.fill.items()]
 
 
 def other(crossing, thread):
@@ -81,42 +92,108 @@ def read_pair(question):
     return {"left": Picture(left), "right": Picture(right)}
 
 
-def check_puzzle(question, answer, level, size):
-    pair = read_pair(question)
-    [(side, swatch)] = [(side, each) for side, each in pair.items() if loose_groups(each.top)]
-    assert f"The {side} one lifts apart" in texts(answer)
-    assert sum(pair["left"].top[at] != pair["right"].top[at] for at in swatch.top) == 4
+def read_task(question):
+    """Returns what the directions tell a student to do, which the heading has to match."""
+    _, heading, *lines = texts(question)
+    directions = " ".join(lines)
+    [task] = [task for task, sentence in DIRECTIONS.items() if sentence in directions]
+    assert heading == task and "Check the box under the swatch that lifts apart." in directions
+    return task
+
+
+def check_pair(pair, level, size):
+    left, right = pair.values()
+    assert sum(left.top[at] != right.top[at] for at in left.top) == 4
     for each in pair.values():
-        assert len(each.top) == size * size
-        assert len(set(each.fill.values())) == 2, "the sheet's colors give the answer away"
+        assert len(each.columns) == len(each.rows) == size
         if level == "hard":
             assert set(each.top.values()) == each.threads
             assert {other(at, thread) for at, thread in each.top.items()} == each.threads
 
-    [figure] = answer.find("g", "swatch")
-    solved = Picture(figure)
-    assert solved.top == swatch.top
-    listings = downward(answer.find("g", "listing"))
-    *layer_lists, repair_list = [" ".join(texts(listing)[1:]).split() for listing in listings]
+    # One color for the warps and one for the wefts, and no other mark, or it could be a hint.
+    dyes = {(name.isalpha(), fill) for each in pair.values() for name, fill in each.colors()}
+    assert len(dyes) == len(dict(dyes)) == len({fill for _, fill in dyes}) == 2
+    for each in pair.values():
+        assert {mark.get("class") for mark in each.figure.children} == {"ribbon", "shading", "label"}
 
+
+def check_repairs(solved, listing):
     repairs = sorted(
         "".join(at)
-        for at, thread in swatch.top.items()
-        if not loose_groups({**swatch.top, at: other(at, thread)})
+        for at, thread in solved.top.items()
+        if not loose_groups({**solved.top, at: other(at, thread)})
     )
-    dots = [solved.nearest(*dot.numbers("cx", "cy")) for dot in figure.find("circle")]
-    assert repairs and sorted(repair_list) == sorted(dots) == repairs
+    heading, names = read_listing(listing)
+    assert repairs and sorted(names) == repairs and heading == f"All {len(repairs)} repairs"
 
-    layers = [Picture(layer) for layer in downward(answer.find("g", "layer"))]
-    assert [layer.threads for layer in layers] == [set(names) for names in layer_lists]
+    dots = solved.figure.find("circle")
+    assert sorted(solved.crossing_under(dot) for dot in dots) == repairs
+    order = solved.figure.children.index
+    assert min(map(order, dots)) > max(map(order, solved.ribbons)), "a ribbon hides a dot"
+
+
+def check_layers(solved, layers, listings):
+    """Checks the trays and the lists, both from the top down, against the swatch."""
+    titles = ["Loose layer", *["Middle layer"] * (len(layers) - 2), "Bottom layer"]
+    for layer, title, listing in zip(layers, titles, listings, strict=True):
+        heading, names = read_listing(listing)
+        assert heading == title and sorted(names) == sorted(layer.threads)
+        assert layer.top.items() <= solved.top.items()
+
+    assert sum(len(layer.threads) for layer in layers) == len(solved.threads)
     lifted = list(itertools.accumulate((frozenset(l.threads) for l in layers), frozenset.union))
-    assert lifted[-1] == swatch.threads and set(lifted[:-1]) == loose_groups(swatch.top)
-    assert len(layers) == (3 if level == "hard" and "Mend it" in texts(question) else 2)
-    for layer in layers:
-        assert layer.top.items() <= swatch.top.items()
+    assert lifted[-1] == solved.threads and set(lifted[:-1]) == loose_groups(solved.top)
 
-    red = {ribbon.get("fill") for ribbon in layers[0].ribbons}
-    assert {solved.top[at] for at, fill in solved.fill.items() if fill in red} == layers[0].threads
+
+def check_colors(solved, layers, legends):
+    """Each layer has colors of its own, on its tray, in the swatch and beside its list."""
+    palettes = [{ribbon.get("fill") for ribbon in layer.ribbons} for layer in layers]
+    for layer, palette, legend in zip(layers, palettes, legends, strict=True):
+        assert all((fill in palette) == (name in layer.threads) for name, fill in solved.colors())
+        assert all(is_red(fill) == (layer is layers[0]) for fill in palette)
+        assert is_red(legend.get("fill")) == (layer is layers[0])
+        # A legend has the color of the warps, which a lone weft's layer doesn't show.
+        assert legend.get("fill") in palette or not layer.columns
+
+
+def is_red(color):
+    red, green, blue = bytes.fromhex(color[1:])
+    return red > 1.5 * max(green, blue)
+
+
+def read_listing(listing):
+    heading, *lines = texts(listing)
+    return heading, " ".join(lines).split()
+
+
+def check_puzzle(question, answer, level, size):
+    pair = read_pair(question)
+    check_pair(pair, level, size)
+    [(side, swatch)] = [(side, each) for side, each in pair.items() if loose_groups(each.top)]
+    assert texts(answer)[1:] == [f"The {side} one lifts apart"]
+
+    task = read_task(question)
+    if task == "Color it":
+        assert len(loose_groups(swatch.top)) == 1, "there's more than one right answer"
+
+    [solved] = map(Picture, answer.find("g", "swatch"))
+    assert solved.top == swatch.top
+    *layer_lists, repair_list = downward(answer.find("g", "listing"))
+    layers = [Picture(tray) for tray in downward(answer.find("g", "layer"))]
+    check_repairs(solved, repair_list)
+    check_layers(solved, layers, layer_lists)
+    check_colors(solved, layers, downward(own(answer, "rect")))
+
+    # What README.md says is loose at each level.
+    assert len(layers) == (3 if (level, task) == ("hard", "Mend it") else 2)
+    shapes = [(len(layer.columns), len(layer.rows)) for layer in layers]
+    match level:
+        case "easy":
+            assert shapes[0] in [(1, 0), (0, 1)]
+        case "medium":
+            assert shapes[0] == (2, 2)
+        case "hard":
+            assert min(map(min, shapes)) == size // len(layers)
 
 
 def read_rows(page):
@@ -150,9 +227,15 @@ def check_run(level, size, seed):
     command = [os.environ["PROGRAM"], "--level", level, "--size", str(size), "--seed", str(seed)]
     print(*command[1:])
     names = subprocess.run(command, check=True, capture_output=True, text=True).stdout.split()
-    key, sheet = [read_rows(layout.read(name)) for name in names]
-    assert len(key) == len(sheet) == 3
-    for question, answer in zip(sheet, key):
+    key, sheet = map(layout.read, names)
+    assert "Answer key" in texts(key) and "Answer key" not in texts(sheet)
+    assert any("The loose layer is red." in line for line in texts(key))
+    for page in key, sheet:
+        assert f"{level}, {size} × {size}, seed {seed}" in texts(page)
+
+    questions = read_rows(sheet)
+    assert list(map(read_task, questions)) == ["Color it", "Color it", "Mend it"]
+    for question, answer in zip(questions, read_rows(key), strict=True):
         check_puzzle(question, answer, level, size)
 
 
