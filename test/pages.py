@@ -223,6 +223,13 @@ def is_legend(mark, group):
     return group.get("class") == "listing" and mark.box.top < group.box.top < mark.box.bottom
 
 
+def check_gradients(page):
+    """A browser draws nothing, and says nothing, for a fill that the page doesn't define."""
+    used = {mark.get("fill") for mark in page.find("rect", "shading")}
+    defined = [f"url(#{gradient.get('id')})" for gradient in page.find("linearGradient")]
+    assert sorted(used) == sorted(defined)
+
+
 def check_run(level, size, seed):
     command = [os.environ["PROGRAM"], "--level", level, "--size", str(size), "--seed", str(seed)]
     print(*command[1:])
@@ -231,6 +238,7 @@ def check_run(level, size, seed):
     assert "Answer key" in texts(key) and "Answer key" not in texts(sheet)
     assert any("The loose layer is red." in line for line in texts(key))
     for page in key, sheet:
+        check_gradients(page)
         assert f"{level}, {size} × {size}, seed {seed}" in texts(page)
 
     questions = read_rows(sheet)
