@@ -34,14 +34,21 @@ fn lifted_with(weave: Weave, start: Thread) -> Group {
     }
   }
 
+  claim terminates
+
   crossings = weave.crossings()
   var lifted = Set.of([start])
   loop {
+    decreases count_outside(weave.threads(), lifted)
+
     holders = crossings.filter(
       crossing => lifted.has(weave.bottom(crossing)) and not lifted.has(weave.top(crossing))
     )
     if holders.is_empty() { return lifted }
+    spec before = lifted
     for crossing in holders { lifted.add(weave.top(crossing)) }
+    prove lifted.has(weave.top(holders[0]))
+    proof fewer_outside(weave.threads(), before, lifted)
   }
 }
 
@@ -107,9 +114,11 @@ spec fn are_stacked(weave: Weave, layers: [Group]) -> Bool {
 // Pulls a weave apart as far as it will go, and returns its layers from the top down.
 pub fn layers(weave: Weave) -> List<Group> {
   claim are_layers(weave, result)
+  claim terminates
 
   var found = List<Group>(), removed = Group()
   while not weave.threads().all(thread => removed.has(thread)) {
+    decreases count_outside(weave.threads(), removed)
     invariant lies_on_top(weave, removed)
     invariant every thread: Thread {
       removed.has(thread) == any layer in found { layer.has(thread) }
@@ -120,7 +129,10 @@ pub fn layers(weave: Weave) -> List<Group> {
     invariant are_stacked(weave, found)
 
     layer = top_layer(weave, removed)
+    spec before = removed
     removed.add_all(layer)
+    prove removed.has(layer.key_at(0))
+    proof fewer_outside(weave.threads(), before, removed)
     found.push(layer)
   }
 
@@ -181,4 +193,19 @@ fn top_layer(weave: Weave, removed: Group) -> Group {
   }
 
   panic("whatever is left of a weave has a top layer")
+}
+
+// Counts the threads that aren't in the group.
+spec fn count_outside(threads: [Thread], group: Group) -> Int {
+  threads.count(thread => not group.has(thread))
+}
+
+// A group that has grown leaves fewer threads outside it, so it can't grow forever.
+proof fn fewer_outside(threads: [Thread], smaller: Group, larger: Group) {
+  require every thread in smaller { larger.has(thread) }
+
+  claim count_outside(threads, larger) <= count_outside(threads, smaller)
+  claim if any thread in threads { larger.has(thread) and not smaller.has(thread) } {
+    count_outside(threads, larger) < count_outside(threads, smaller)
+  }
 }

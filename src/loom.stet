@@ -27,6 +27,10 @@ const longest_quiet_float = 4
 const cloths_to_compare = 8
 const twins_to_compare = 60
 
+// A random search gives up after this many tries. In the worst case that was measured, a small
+// swatch with a free thread, one try in 20 gave a twin, so 60 of them took about 1,200.
+const max_tries = 10_000
+
 // Returns a weave that lifts apart into the layers of this structure.
 pub fn separable(edit rng: Rng, size: PuzzleSize, structure: Structure) -> Weave {
   // Interleaved layers are meant to be hard to spot, so those get the quietest of several tries.
@@ -71,10 +75,12 @@ fn with_some_on_top(edit rng: Rng, size: PuzzleSize, count: Int) -> List<Int> {
 // Shares the threads evenly, with at most two of a layer side by side.
 fn interleaved(edit rng: Rng, size: PuzzleSize, layer_count: Int) -> List<Int> {
   var layers = List.filled_by(size, at => at % layer_count)
-  loop {
+  for _ in 0..max_tries {
     rng.shuffle(edit layers)
     if layers.chunks_by(layer => layer).all(run => run.size <= 2) { return layers }
   }
+
+  panic("no shuffle interleaved the layers")
 }
 
 // Stacks the layers, and makes each a plain weave, which holds with two threads or more each way.
@@ -128,11 +134,12 @@ fn float_excess(swatch: Weave) -> Int {
 
 // Returns a sound look-alike of `original`. It differs at one of the repairs and at three decoys,
 // so that spotting the differences doesn't solve the puzzle. It shows just as much warp, and of
-// several such twins it's the one whose floats are most alike.
-pub fn sound_twin(edit rng: Rng, original: Weave, repairs: [Crossing]) -> Weave {
+// several such twins it's the one whose floats are most alike. Returns none if it finds no twin.
+pub fn sound_twin(edit rng: Rng, original: Weave, repairs: [Crossing]) -> Weave? {
   decoys = original.crossings().filter(crossing => not repairs.has(crossing))
   var twins = List<Weave>()
-  while twins.size < twins_to_compare {
+  for _ in 0..max_tries {
+    if twins.size == twins_to_compare { break }
     changes = rng.sample(repairs, 1) + rng.sample(decoys, 3)
     if changes.count(crossing => original.is_warp_on_top(crossing)) != 2 { continue }
 
@@ -144,5 +151,4 @@ pub fn sound_twin(edit rng: Rng, original: Weave, repairs: [Crossing]) -> Weave 
   longest = longest_float(original)
   excess = float_excess(original)
   twins.min_by(twin => ((longest_float(twin) - longest).abs(), (float_excess(twin) - excess).abs()))
-    else panic("twins were just made")
 }

@@ -1,4 +1,5 @@
 import random
+import ./drafts { draft }
 
 fn layer_sizes(swatch: Weave) -> List<Int> { lifting.layers(swatch).map(layer => layer.size) }
 
@@ -15,13 +16,21 @@ test "a twin shows as much warp, and just one of its four differences is a repai
   var rng = random.new(each(0..3))
   original = separable(edit rng, each(6, 9), each(Structure.all))
   repairs = lifting.repairs(original)
-  twin = sound_twin(edit rng, original, repairs)
+  twin = sound_twin(edit rng, original, repairs) else panic("no twin")
 
   changes = original.crossings().filter(crossing => twin.top(crossing) != original.top(crossing))
   expect lifting.is_sound(twin)
   expect changes.size == 4
   expect changes.count(crossing => twin.is_warp_on_top(crossing)) == 2
   expect changes.count(crossing => repairs.has(crossing)) == 1
+}
+
+test "the search gives up on a swatch with no twin" {
+  var rng = random.new(1)
+
+  // The first has too few crossings for the decoys. In the second, no weft is on top to swap.
+  original = draft(each("|| -|", "|||||| |||||| |||||| |||||| |||||| ||||||"))
+  expect sound_twin(edit rng, original, lifting.repairs(original)) is none
 }
 
 test "different seeds give different swatches" {
@@ -40,7 +49,7 @@ test "the longest float seldom tells a hard pair apart" {
   var rng = random.new(1), told_apart = 0
   for _ in 0..20 {
     original = separable(edit rng, 8, structure)
-    twin = sound_twin(edit rng, original, lifting.repairs(original))
+    twin = sound_twin(edit rng, original, lifting.repairs(original)) else panic("no twin")
     if longest_float(twin) != longest_float(original) { told_apart += 1 }
   }
 

@@ -66,6 +66,7 @@ pub fn Puzzle.new(edit rng: Rng, level: Level, task: Task, size: PuzzleSize) -> 
 
   separable = loom.separable(edit rng, size, structure_for(level, task))
   sound = loom.sound_twin(edit rng, separable, lifting.repairs(separable))
+    else panic("the loom wove a swatch with no twin")
   side: Side = if rng.below(2) == 0 { :left } else { :right }
   checked(level, task, sound, separable, side) else panic("the loom wove an unfair puzzle")
 }
@@ -102,6 +103,7 @@ pub data Lesson { level: Level, size: PuzzleSize, seed: u64 }
 // Returns the puzzles of one page.
 pub fn Lesson.puzzles(self) -> List<Puzzle> {
   claim every puzzle in result { puzzle.level == @level }
+  claim terminates
 
   var rng = random.new(@seed), puzzles = List<Puzzle>()
   for task in [Task.color, Task.color, Task.mend] {
