@@ -55,6 +55,7 @@ fn lifted_with(weave: Weave, start: Thread) -> Group {
 // A weave is sound if lifting any one thread brings all the others with it.
 pub fn is_sound(weave: Weave) -> Bool {
   claim result == holds_together(weave)
+  claim never panics
 
   threads = weave.threads()
   for start in threads {
@@ -75,6 +76,7 @@ pub spec fn are_all_repairs(weave: Weave, listed: [Crossing]) -> Bool {
 
 pub fn repairs(weave: Weave) -> List<Crossing> {
   claim are_all_repairs(weave, result)
+  claim never panics
 
   weave.crossings().filter(crossing => is_sound(weave.flipped(crossing)))
 }
@@ -114,6 +116,7 @@ spec fn are_stacked(weave: Weave, layers: [Group]) -> Bool {
 // Pulls a weave apart as far as it will go, and returns its layers from the top down.
 pub fn layers(weave: Weave) -> List<Group> {
   claim are_layers(weave, result)
+  claim never panics
   claim terminates
 
   var found = List<Group>(), removed = Group()
@@ -178,6 +181,9 @@ spec fn holds_down(weave: Weave, upper: Group, lower: Group, crossing: Crossing)
 
 // Returns a layer that nothing holds down once `removed` has been lifted off.
 fn top_layer(weave: Weave, removed: Group) -> Group {
+  proved require any thread: Thread { weave.has_thread(thread) and not removed.has(thread) }
+
+  claim never panics
   claim not result.is_empty() and is_one_piece(weave, result)
   claim every thread in result { weave.has_thread(thread) and not removed.has(thread) }
   claim every crossing: Crossing {
@@ -186,9 +192,18 @@ fn top_layer(weave: Weave, removed: Group) -> Group {
     }
   }
 
-  for start in weave.threads() {
+  threads = weave.threads()
+  spec found = topmost(weave, threads.filter(thread => not removed.has(thread)))
+  for at, start in threads {
+    invariant not threads[..at].has(found)
+
     if removed.has(start) { continue }
     layer = lifted_with(weave, start).difference(removed)
+    prove every thread in layer { brings_up(weave, start, thread) }
+    prove if start == found {
+      every thread in layer { brings_up(weave, thread, start) }
+    }
+
     if layer.all(thread => lifted_with(weave, thread).has(start)) { return layer }
   }
 
@@ -208,4 +223,27 @@ proof fn fewer_outside(threads: [Thread], smaller: Group, larger: Group) {
   claim if any thread in threads { larger.has(thread) and not smaller.has(thread) } {
     count_outside(threads, larger) < count_outside(threads, smaller)
   }
+}
+
+// Whether lifting `start` always brings `other` up with it.
+spec fn brings_up(weave: Weave, start: Thread, other: Thread) -> Bool {
+  every group: Group {
+    if group.has(start) and lies_on_top(weave, group) { group.has(other) }
+  }
+}
+
+// Returns one of these threads that's in a top layer: any of them that it brings up would bring it
+// up too. That's why the search for a top layer can't come up empty.
+spec fn topmost(weave: Weave, threads: [Thread]) -> Thread {
+  require threads.size > 0
+
+  claim threads.has(result)
+  claim every other in threads {
+    if brings_up(weave, result, other) { brings_up(weave, other, result) }
+  }
+
+  last = threads[threads.size - 1]
+  if threads.size == 1 { return last }
+  best = topmost(weave, threads[..threads.size - 1])
+  if brings_up(weave, best, last) { last } else { best }
 }
