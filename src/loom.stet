@@ -33,10 +33,14 @@ const max_tries = 10_000
 
 // Returns a weave that lifts apart into the layers of this structure.
 pub fn separable(edit rng: Rng, size: PuzzleSize, structure: Structure) -> Weave {
+  claim result.size == size
+
   // Interleaved layers are meant to be hard to spot, so those get the quietest of several tries.
   tries = if structure is :double_cloth | :triple_cloth { cloths_to_compare } else { 1 }
   var cloths = List<Weave>()
   for _ in 0..tries {
+    invariant every cloth in cloths { cloth.size == size }
+
     plan = make_plan(edit rng, size, structure)
     cloths.push(scrambled(edit rng, plain_layers(edit rng, size, plan)))
   }
@@ -85,6 +89,8 @@ fn interleaved(edit rng: Rng, size: PuzzleSize, layer_count: Int) -> List<Int> {
 
 // Stacks the layers, and makes each a plain weave, which holds with two threads or more each way.
 fn plain_layers(edit rng: Rng, size: PuzzleSize, plan: Plan) -> Weave {
+  claim result.size == size
+
   // Scrambling can't change a layer of two threads each way, so each starts over or under by
   // chance.
   phases = List.filled_by(plan.layer_count(), _ => rng.below(2))
@@ -101,6 +107,8 @@ fn plain_layers(edit rng: Rng, size: PuzzleSize, plan: Plan) -> Weave {
 
 // Flips random crossings, wherever that leaves the layers as they are and the floats no longer.
 fn scrambled(edit rng: Rng, take start: Weave) -> Weave {
+  claim result.size == (old start).size
+
   layers = lifting.layers(start)
   crossings = start.crossings()
   var current = start

@@ -24,6 +24,7 @@ pub type Puzzle {
   pub readonly repairs: List<Crossing>,
 }
   claim holds_together(@sound) and not holds_together(@separable)
+  claim are_look_alikes(@sound, @separable, @repairs)
   claim are_layers(@separable, @layers)
   claim @layers.size >= 2 and is_loose(@separable, @layers[0])
   claim if @task == :color { lifting.is_only_loose_group(@separable, @layers[0]) }
@@ -31,6 +32,27 @@ pub type Puzzle {
   claim if @level == :hard {
     has_no_obvious_thread(@sound) and has_no_obvious_thread(@separable)
   }
+
+// Whether the swatches are of one size and differ at just four crossings: two that show more warp,
+// and two that show less. One of the four is a repair.
+spec fn are_look_alikes(sound: Weave, separable: Weave, repairs: [Crossing]) -> Bool {
+  differences = separable.crossings().filter(at => sound.top(at) != separable.top(at))
+  sound.size == separable.size
+    and differences.size == 4
+    and differences.count(at => sound.top(at) is :warp(_)) == 2
+    and differences.count(at => repairs.has(at)) == 1
+}
+
+fn look_alike(sound: Weave, separable: Weave, repairs: [Crossing]) -> Bool {
+  claim result == are_look_alikes(sound, separable, repairs)
+
+  if sound.size != separable.size { return false }
+  changes =
+    separable.crossings().filter(at => sound.is_warp_on_top(at) != separable.is_warp_on_top(at))
+  changes.size == 4
+    and changes.count(at => sound.is_warp_on_top(at)) == 2
+    and changes.count(at => repairs.has(at)) == 1
+}
 
 // Whether each thread goes over somewhere and under somewhere.
 spec fn has_no_obvious_thread(swatch: Weave) -> Bool {
@@ -43,7 +65,7 @@ spec fn has_no_obvious_thread(swatch: Weave) -> Bool {
 }
 
 fn goes_over_and_under(swatch: Weave) -> Bool {
-  claim if result { has_no_obvious_thread(swatch) }
+  claim result == has_no_obvious_thread(swatch)
 
   crossings = swatch.crossings()
   swatch.threads().all(thread => {
@@ -62,7 +84,7 @@ table structure_for(level: Level, task: Task) -> Structure {
 }
 
 pub fn Puzzle.new(edit rng: Rng, level: Level, task: Task, size: PuzzleSize) -> Puzzle {
-  claim result.level == level and result.task == task
+  claim result.level == level and result.task == task and result.separable.size == size
 
   separable = loom.separable(edit rng, size, structure_for(level, task))
   sound = loom.sound_twin(edit rng, separable, lifting.repairs(separable))
@@ -73,11 +95,14 @@ pub fn Puzzle.new(edit rng: Rng, level: Level, task: Task, size: PuzzleSize) -> 
 
 // Works out the answers, or returns none if this pair wouldn't be a fair puzzle.
 fn checked(level: Level, task: Task, sound: Weave, separable: Weave, side: Side) -> Puzzle? {
-  claim if result is some(puzzle) { puzzle.level == level and puzzle.task == task }
+  claim if result is some(puzzle) {
+    puzzle.level == level and puzzle.task == task and puzzle.separable.size == separable.size
+  }
 
   layers = lifting.layers(separable)
   repairs = lifting.repairs(separable)
   if not lifting.is_sound(sound) or layers.size < 2 or repairs.is_empty() { return none }
+  if not look_alike(sound, separable, repairs) { return none }
   if task == :color and layers.size > 2 { return none }
   if level == :hard and not (goes_over_and_under(sound) and goes_over_and_under(separable)) {
     return none
@@ -102,7 +127,11 @@ pub data Lesson { level: Level, size: PuzzleSize, seed: u64 }
 
 // Returns the puzzles of one page.
 pub fn Lesson.puzzles(self) -> List<Puzzle> {
-  claim every puzzle in result { puzzle.level == @level }
+  claim result.map(puzzle => puzzle.task) == [:color, :color, :mend]
+  claim every puzzle in result {
+    puzzle.level == @level and puzzle.sound.size == @size and puzzle.separable.size == @size
+  }
+
   claim terminates
 
   var rng = random.new(@seed), puzzles = List<Puzzle>()

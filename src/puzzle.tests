@@ -4,21 +4,40 @@ fn is_fair(level: Level, task: Task, sound: Str, separable: Str) -> Bool {
   checked(level, task, draft(sound), draft(separable), :left) is not none
 }
 
+const twill = "||-- -||- --|| |--|"
+const double_cloth = "|--- |||- --|- |-||"
+const double_cloth_twin = "-|-- |-|| --|- |-||"
+
 test "an unfair pair is refused" {
-  twill = "||-- -||- --|| |--|"
-  double_cloth = "|--- |||- --|- |-||"
   free_thread = "||-- |-|- |--| ||-|"
+  free_thread_twin = "--|| |-|- |--| ||-|"
   three_layers = "||-| |-|| ---- ||--"
+  three_layers_twin = "--|| |-|| -|-- ||--"
   two_free_threads = "|||- ||-| |||- ||-|"
 
-  expect is_fair(:hard, :color, twill, double_cloth)
+  expect is_fair(:hard, :color, double_cloth_twin, double_cloth)
   expect not is_fair(:easy, :color, twill, twill)
   expect not is_fair(:easy, :color, double_cloth, double_cloth)
-  expect is_fair(:easy, :color, twill, free_thread)
-  expect not is_fair(:hard, :color, twill, free_thread)
-  expect is_fair(:easy, :mend, twill, three_layers)
-  expect not is_fair(:easy, :color, twill, three_layers)
+  expect not is_fair(:easy, :color, "-||- |-|- --|- |-||", double_cloth)  // Alike, but not sound.
+  expect is_fair(:easy, :color, free_thread_twin, free_thread)
+  expect not is_fair(:hard, :color, free_thread_twin, free_thread)
+  expect is_fair(:easy, :mend, three_layers_twin, three_layers)
+  expect not is_fair(:easy, :color, three_layers_twin, three_layers)
   expect not is_fair(:easy, :mend, twill, two_free_threads)
+}
+
+test "a sound swatch that isn't a look-alike is refused" {
+  (sound, separable) = each(
+    (twill, double_cloth),
+    ("-|--| |-||- --|-| |-||- |-|-|", double_cloth),  // Its twin, with two more threads.
+    ("-|-- |-|- --|- |-||", double_cloth),            // Three differences.
+    ("-||- |||- |--- |-||", double_cloth),            // Five.
+    ("-||- ||-- --|- |-||", double_cloth),            // Two of the four are repairs.
+    ("--|| |-|| |--- ||--", "||-| |-|| ---- ||--"),   // None is.
+    ("--|- |--- |--| ||-|", "||-- |-|- |--| ||-|"),   // It shows less warp.
+  )
+  expect lifting.is_sound(draft(sound))
+  expect not is_fair(:easy, :mend, sound, separable)
 }
 
 test "a page's answers agree with trying every group" {
