@@ -75,7 +75,7 @@ pub spec fn are_all_repairs(weave: Weave, listed: [Crossing]) -> Bool {
 }
 
 pub fn repairs(weave: Weave) -> List<Crossing> {
-  claim are_all_repairs(weave, result)
+  claim are_all_repairs(weave, result) and result.all_distinct(crossing => crossing)
   claim never panics
 
   weave.crossings().filter(crossing => is_sound(weave.flipped(crossing)))

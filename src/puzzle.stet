@@ -29,6 +29,7 @@ pub type Puzzle {
   claim @layers.size >= 2 and is_loose(@separable, @layers[0])
   claim if @task == :color { lifting.is_only_loose_group(@separable, @layers[0]) }
   claim not @repairs.is_empty() and lifting.are_all_repairs(@separable, @repairs)
+  claim @repairs.all_distinct(crossing => crossing)
   claim if @level == :hard {
     has_no_obvious_thread(@sound) and has_no_obvious_thread(@separable)
   }
@@ -118,6 +119,7 @@ fn checked(level: Level, task: Task, sound: Weave, separable: Weave, side: Side)
 
 pub fn Puzzle.swatch(self, side: Side) -> read Weave {
   claim holds_together(result) == (side != @separable_side)
+  claim identical(result, @sound) or identical(result, @separable)
 
   if side == @separable_side { @separable } else { @sound }
 }

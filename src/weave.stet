@@ -16,6 +16,11 @@ pub data Crossing { column: Position, row: Position }
 pub type Weave { pub readonly size: SwatchSize, warp_on_top: Set<Crossing> }
 
 pub fn Weave.new(size: SwatchSize, is_warp_on_top: fn(Crossing) -> Bool) -> Weave {
+  claim result.size == size
+  claim every crossing: Crossing {
+    if result.has_crossing(crossing) { result.is_warp_on_top(crossing) == is_warp_on_top(crossing) }
+  }
+
   blank = Weave { size, warp_on_top: Set() }
   Weave { size, warp_on_top: Set.of(blank.crossings().filter(is_warp_on_top)) }
 }
@@ -31,6 +36,10 @@ pub spec fn Weave.has_crossing(self, crossing: Crossing) -> Bool {
   crossing.column < @size and crossing.row < @size
 }
 
+pub spec fn Thread.passes_through(self, crossing: Crossing) -> Bool {
+  self == :warp(crossing.column) or self == :weft(crossing.row)
+}
+
 // Returns the warps from left to right, and then the wefts from top to bottom.
 pub fn Weave.threads(self) -> List<Thread> {
   claim every thread: Thread { result.has(thread) == @has_thread(thread) }
@@ -44,6 +53,7 @@ pub fn Weave.threads(self) -> List<Thread> {
 // Returns the crossings in the order of their names: A1, A2, and so on.
 pub fn Weave.crossings(self) -> List<Crossing> {
   claim every crossing: Crossing { result.has(crossing) == @has_crossing(crossing) }
+  claim result.all_distinct(crossing => crossing)
 
   var crossings = List<Crossing>()
   for column in 0..@size {
@@ -63,11 +73,17 @@ pub fn Weave.crossings(self) -> List<Crossing> {
 
 pub fn Weave.is_warp_on_top(self, crossing: Crossing) -> Bool { @warp_on_top.has(crossing) }
 
+// Every rule is stated in terms of this and `bottom`, so a slip here would change the rules too.
 pub fn Weave.top(self, crossing: Crossing) -> Thread {
+  claim result.passes_through(crossing)
+  claim (result is :warp(_)) == @is_warp_on_top(crossing)
+
   if @is_warp_on_top(crossing) { :warp(crossing.column) } else { :weft(crossing.row) }
 }
 
 pub fn Weave.bottom(self, crossing: Crossing) -> Thread {
+  claim result.passes_through(crossing) and result != @top(crossing)
+
   if @is_warp_on_top(crossing) { :weft(crossing.row) } else { :warp(crossing.column) }
 }
 
