@@ -25,6 +25,13 @@ fn file_name(lesson: Lesson, kind: Str) -> Text {
 }
 
 fn save_pages(lesson: Lesson, folder: Path) {
+  // A sheet isn't even drawn until the key to those very puzzles has been saved.
+  claim before sheet.draw(_, asked) {
+    any answer_key.draw(_, answered) returned key {
+      identical(answered, asked) and save(svg: key) returned _
+    }
+  }
+
   puzzles = lesson.puzzles()
   io.make_folders(folder)
 
@@ -34,6 +41,8 @@ fn save_pages(lesson: Lesson, folder: Path) {
 }
 
 fn save(path: Path, svg: Str) {
+  claim if succeeds { io.save(path, svg) returned _ }
+
   io.save(path, svg)
   Console.print("{path}")
 }

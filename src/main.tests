@@ -1,5 +1,6 @@
 // These tests run the real main on a simulated machine.
-import server/scenarios { CommandResult, read_file, run_command }
+import tasks
+import server/scenarios { CommandResult, read_file, run_command, write_file }
 
 fn with_tool(scene: fn()) {
   scenarios.run(main, autostart: false, files: [("taken", "a file")], scene)
@@ -43,5 +44,66 @@ test "a wrong option exits with 2, and a folder that can't be made with 1" with 
     result = run_command("--level easy --out taken")
     expect result.exit_code == 1 and result.stdout == ""
     expect result.stderr.starts_with("carpet: \"taken\"")
+  })
+}
+
+const easy_command = "--level easy --seed 1 --out class"
+const easy_key = "class/carpet-easy-6x6-1-key.svg"
+const easy_sheet = "class/carpet-easy-6x6-1-sheet.svg"
+
+test "whatever fails, a sheet is never left without its key" with scenarios {
+  with_tool(() => {
+    var exit_code = -1
+    simulate(() => { exit_code = run_command(easy_command).exit_code })
+
+    key = read_file(easy_key)
+    sheet = read_file(easy_sheet)
+    if sheet is not none { expect key is not none }
+    if exit_code == 0 { expect sheet is not none }
+
+    // What was left is whole, and another run finishes the job.
+    expect run_command(easy_command).exit_code == 0
+    expect key is none or key == saved(easy_key)
+    expect sheet is none or sheet == saved(easy_sheet)
+  })
+}
+
+test "if a page can't be saved it exits with 1, and names just the pages that were" with scenarios {
+  (blocked, stdout) = each((easy_key, ""), (easy_sheet, "{easy_key}\n"))
+  with_tool(() => {
+    write_file("{blocked}/inside", "This makes a folder where the page would go.")
+    result = run_command(easy_command)
+    expect result.exit_code == 1 and result.stdout == stdout
+    expect read_file(easy_sheet) is none
+  })
+}
+
+test "pages of the same name are replaced, even by two runs at once" with scenarios {
+  with_tool(() => {
+    for path in [easy_key, easy_sheet] { write_file(path, "old") }
+    simulate(only: [], () => {
+      expect tasks.map_index(2, _ => run_command(easy_command).exit_code) == [0, 0]
+    })
+
+    expect run_command("--level easy --seed 1").exit_code == 0
+    for path in [easy_key, easy_sheet] { expect saved(path) == saved(path.trim_prefix("class/")) }
+  })
+}
+
+test "each level has its own default size" with scenarios {
+  (level, size) = each(("easy", "6x6"), ("medium", "7x7"), ("hard", "8x8"))
+  with_tool(() => {
+    expect run_command("--level {level} --seed 1").stdout.contains("carpet-{level}-{size}-1-sheet")
+  })
+}
+
+test "each run gets a new seed, which makes its page again" with scenarios {
+  with_tool(() => {
+    path = run_command("--level easy --out first").stdout.lines()[1]
+    expect run_command("--level easy --out first").stdout.lines()[1] != path
+
+    seed = path.split('-').list()[3]
+    again = run_command("--level easy --seed {seed} --out again").stdout.lines()[1]
+    expect saved(again) == saved(path)
   })
 }
