@@ -80,3 +80,20 @@ test "the separable swatch is on the left about half of the time" {
 
   expect 35 <= on_left <= 65
 }
+
+// Names the side that lifts apart, and the crossings where the pair differs.
+fn summary(puzzle: Puzzle) -> Text {
+  differences =
+    puzzle.separable.crossings().filter(at => puzzle.sound.top(at) != puzzle.separable.top(at))
+  "{puzzle.separable_side.name} {differences.map(at => at.label()).join(" ")}"
+}
+
+// A teacher may print a key long after its sheet, so a change that fails this has to be announced.
+test "a seed still gives the puzzles that it gave in earlier versions" {
+  (level, expected) = each(
+    (Level.easy, "left A2 D1 D5 F5, left A6 B2 E2 F1, right C4 C5 D4 F6"),
+    (Level.medium, "left B5 C1 F4 F6, right B5 E3 E4 F2, right A1 B3 D3 F4"),
+    (Level.hard, "left B3 B6 F1 F6, left A4 B2 E2 F6, right A3 B5 D1 D5"),
+  )
+  expect Lesson { level, size: 6, seed: 7 }.puzzles().map(summary).join(", ") == expected
+}
