@@ -22,22 +22,36 @@ Each run saves two SVG pages and prints their names, here `class/carpet-hard-10x
 them again.
 
 ## What's proved
-For any weave:
+For any weave, these answers are always found, and are right:
 - It's called sound exactly when no group of threads lies on top at every crossing with the rest.
 - Its layers hold each thread once, no layer is held down by a lower one, and none could be pulled
   apart further. So the top one of several is loose, and the top one of two is the only loose group.
-- The repairs that are found are exactly the crossings where one swap makes it hold.
+- The repairs that are found are exactly the crossings where one swap makes it hold, each listed once.
+
+For any level, size and seed:
+- The search for puzzles can't go on forever. Unless it stops with an error, it gives two to color and
+  then one to mend, all of that level and size.
+- A sheet isn't drawn until the key that was drawn from the same puzzles has been saved.
+
+The proofs stop at the puzzles and their answers. None of them looks at the SVG.
 
 ## What's checked on every run
 The swatches are random, so each pair is checked before it's drawn, and the program stops if one fails.
 It's proved that no puzzle can skip this check, and that in one that passes:
 - One swatch holds and the other doesn't, and there's at least one repair.
+- The two are of one size, and differ at just four crossings. One of those is a repair, and each swatch
+  has the warp on top at two of them.
 - A swatch to color has just one loose group.
 - If it's hard, each thread of both swatches goes both over and under.
 
 ## What's only tested
-- That the pages show those weaves and answers. test/pages.py, which needs Python 3, solves sheets of
-  each level and size from the drawn ribbons alone, and compares the key's words, dots and layers.
-- Reading which thread is on top at a crossing, which the proofs take as their starting point.
-- That a pair which passes the check is always found, and that its two swatches look alike.
-- The options, the file names and the exit codes.
+- That the pages show those weaves and answers. test/pages.py, which needs Python 3.10 or later, solves
+  sheets of each level and size from the drawn ribbons alone. By where each mark lands on the page, it
+  checks the directions, and the key's sides, lists, dots, colors and order of layers. It doesn't render
+  the page or measure text, so it wouldn't notice a line that's too long.
+- That each thread is drawn from end to end, with a sheen, and with shadows where it goes under.
+- That a pair which passes the check is always found, that its layers are as the table above says, and
+  that a hard pair's longest floats are usually alike.
+- That a seed gives the same puzzles as in earlier versions, for one seed at each level.
+- The options, the file names and the exit codes, and that a crash or a failing disk never leaves half
+  a page, or a sheet without its key.
