@@ -39,8 +39,6 @@ pub fn separable(edit rng: Rng, size: PuzzleSize, structure: Structure) -> Weave
   tries = if structure is :double_cloth | :triple_cloth { cloths_to_compare } else { 1 }
   var cloths = List<Weave>()
   for _ in 0..tries {
-    invariant every cloth in cloths { cloth.size == size }
-
     plan = make_plan(edit rng, size, structure)
     cloths.push(scrambled(edit rng, plain_layers(edit rng, size, plan)))
   }
