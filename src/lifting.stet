@@ -56,6 +56,7 @@ fn lifted_with(weave: Weave, start: Thread) -> Group {
 pub fn is_sound(weave: Weave) -> Bool {
   claim result == holds_together(weave)
   claim never panics
+  claim terminates
 
   threads = weave.threads()
   for start in threads {
@@ -77,6 +78,7 @@ pub spec fn are_all_repairs(weave: Weave, listed: [Crossing]) -> Bool {
 pub fn repairs(weave: Weave) -> List<Crossing> {
   claim are_all_repairs(weave, result) and result.all_distinct(crossing => crossing)
   claim never panics
+  claim terminates
 
   weave.crossings().filter(crossing => is_sound(weave.flipped(crossing)))
 }

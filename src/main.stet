@@ -24,14 +24,14 @@ fn file_name(lesson: Lesson, kind: Str) -> Text {
   "carpet-{lesson.level.name}-{lesson.size}x{lesson.size}-{lesson.seed}-{kind}.svg"
 }
 
-fn save_pages(lesson: Lesson, folder: Path) {
-  // A sheet isn't even drawn until the key to those very puzzles has been saved.
-  claim before sheet.draw(_, asked) {
-    any answer_key.draw(_, answered) returned key {
-      identical(answered, asked) and save(svg: key) returned _
-    }
+// A sheet isn't even drawn until the key to those very puzzles has been saved.
+claim before sheet.draw(_, asked) {
+  any answer_key.draw(_, answered) returned key {
+    identical(answered, asked) and save(svg: key) returned _
   }
+}
 
+fn save_pages(lesson: Lesson, folder: Path) {
   puzzles = lesson.puzzles()
   io.make_folders(folder)
 
