@@ -77,7 +77,8 @@ class Mark:
             case "line":
                 return [self.numbers("x1", "y1"), self.numbers("x2", "y2")]
             case "path":
-                x, y, drop = map(float, re.fullmatch(r"M(\S+) (\S+) v(\S+)", self.get("d")).groups())
+                post = re.fullmatch(r"M(\S+) (\S+) v(\S+)", self.get("d"))
+                x, y, drop = map(float, post.groups())
                 return [(x, y), (x, y + drop)]
             case "text":
                 return [self.numbers("x", "y")]

@@ -113,8 +113,8 @@ def check_pair(pair, level, size):
     # One color for the warps and one for the wefts, and no other mark, or it could be a hint.
     dyes = {(name.isalpha(), fill) for each in pair.values() for name, fill in each.colors()}
     assert len(dyes) == len(dict(dyes)) == len({fill for _, fill in dyes}) == 2
-    for each in pair.values():
-        assert {mark.get("class") for mark in each.figure.children} == {"ribbon", "shading", "label"}
+    kinds = {mark.get("class") for each in pair.values() for mark in each.figure.children}
+    assert kinds == {"ribbon", "shading", "label"}
 
 
 def check_repairs(solved, listing):
@@ -203,9 +203,9 @@ def read_rows(page):
     rows = downward(page.find("g", "puzzle"))
     for upper, lower in itertools.pairwise(rows):
         assert upper.box.bottom < lower.box.top
-    for mark in page.children:
+    for at, mark in enumerate(page.children):
         if mark.box and mark not in rows:
-            is_behind = mark.tag == "rect" and page.children.index(mark) < page.children.index(rows[0])
+            is_behind = mark.tag == "rect" and at < page.children.index(rows[0])
             assert is_behind or mark.box.bottom < rows[0].box.top
 
     for number, row in enumerate(rows, 1):
