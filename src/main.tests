@@ -1,6 +1,6 @@
 // These tests run the real main on a simulated machine.
 import tasks
-import server/scenarios { CommandResult, read_file, run_command, write_file }
+import server/scenarios { CommandResult, read_file, run_command, start_command, write_file }
 
 fn with_tool(scene: fn()) {
   scenarios.run(main, autostart: false, files: [("taken", "a file")], scene)
@@ -75,6 +75,16 @@ test "if a page can't be saved it exits with 1, and names just the pages that we
     result = run_command(easy_command)
     expect result.exit_code == 1 and result.stdout == stdout
     expect read_file(easy_sheet) is none
+  })
+}
+
+test "both pages are saved even if nobody reads their names" with scenarios {
+  with_tool(() => {
+    run = start_command(easy_command)
+    run.close_output()
+    expect run.wait_for_exit(10s) == 141
+    expect read_file(easy_key) is not none
+    expect read_file(easy_sheet) is not none
   })
 }
 
