@@ -32,6 +32,9 @@ claim before sheet.draw(_, asked) {
 }
 
 fn save_pages(lesson: Lesson, folder: Path) {
+  // Printing to a closed pipe ends the program, which would leave the job half done.
+  claim never uses Stdout
+
   puzzles = lesson.puzzles()
   io.make_folders(folder)
 
