@@ -22,5 +22,6 @@
 - Which side lifts apart is random for each pair, so a page may have all three on one side.
 - Warps are lettered from the left and wefts numbered from the top, so a crossing has a name like C4.
 - The key is saved before the sheet. A file of the same name is replaced, and a missing folder is made.
+- The names are printed after the saving is over, so a closed pipe can't cost a page.
 - A wrong option exits with 2, and a page that can't be saved with 1.
 - A search that finds no fair pair gives up, saves nothing and exits with 101. No seed is known to do that.

@@ -31,7 +31,8 @@ claim before sheet.draw(_, asked) {
   }
 }
 
-fn save_pages(lesson: Lesson, folder: Path) {
+// Adds the path of each page to `saved`, once it's there.
+fn save_pages(lesson: Lesson, folder: Path, edit saved: List<Path>) {
   // Printing to a closed pipe ends the program, which would leave the job half done.
   claim never uses Stdout
 
@@ -39,15 +40,15 @@ fn save_pages(lesson: Lesson, folder: Path) {
   io.make_folders(folder)
 
   // The key comes first, so that a run that fails never leaves a sheet without its answers.
-  save("{folder}/{file_name(lesson, "key")}", answer_key.draw(lesson, puzzles))
-  save("{folder}/{file_name(lesson, "sheet")}", sheet.draw(lesson, puzzles))
+  save("{folder}/{file_name(lesson, "key")}", answer_key.draw(lesson, puzzles), edit saved)
+  save("{folder}/{file_name(lesson, "sheet")}", sheet.draw(lesson, puzzles), edit saved)
 }
 
-fn save(path: Path, svg: Str) {
+fn save(path: Path, svg: Str, edit saved: List<Path>) {
   claim if succeeds { io.save(path, svg) returned _ }
 
   io.save(path, svg)
-  Console.print("{path}")
+  saved.push(path)
 }
 
 fn main() -> u8 {
@@ -58,6 +59,11 @@ fn main() -> u8 {
     seed: options.seed else u64(Random.below(fresh_seeds)),
   }
 
-  save_pages(lesson, options.out?.path() else ".") catch e { return io.report(1, "carpet: {e}") }
-  0
+  var saved = List<Path>(), exit_code: u8 = 0
+  save_pages(lesson, options.out?.path() else ".", edit saved) catch e {
+    exit_code = io.report(1, "carpet: {e}")
+  }
+
+  for path in saved { Console.print("{path}") }
+  exit_code
 }
