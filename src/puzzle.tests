@@ -1,3 +1,5 @@
+import codec
+import sha256
 import ./drafts { draft, loose_groups }
 
 fn is_fair(level: Level, task: Task, sound: Str, separable: Str) -> Bool {
@@ -96,4 +98,25 @@ test "a seed still gives the puzzles that it gave in earlier versions" {
     (Level.hard, "left B3 B6 F1 F6, left A4 B2 E2 F6, right A3 B5 D1 D5"),
   )
   expect Lesson { level, size: 6, seed: 7 }.puzzles().map(summary).join(", ") == expected
+}
+
+// Returns a short hash of what's on top at each crossing of these swatches.
+fn fingerprint(swatches: [Weave]) -> Text {
+  tops = swatches.flat_map(swatch => swatch.crossings().map(at => swatch.top(at).label()))
+  codec.hex(sha256.sha256(tops.join(" "))[..4])
+}
+
+// A key shows just the sides and the separable swatches, so it fits old sheets while those stay.
+test "a seed still gives the very same swatches, at the default sizes and the largest" {
+  (level, size, expected) = each(
+    (Level.easy, 6, "right right left, separable 8b0a460c, sound e2dc5b8e"),
+    (Level.medium, 7, "right left left, separable 51ee962b, sound 07245199"),
+    (Level.hard, 8, "left right left, separable 0c6426f2, sound 6aae52a6"),
+    (Level.hard, 12, "left right right, separable d0396226, sound d54aa3fd"),
+  )
+  puzzles = Lesson { level, size, seed: 1 }.puzzles()
+  sides = puzzles.map(puzzle => puzzle.separable_side.name).join(" ")
+  separable = fingerprint(puzzles.map(puzzle => puzzle.separable))
+  sound = fingerprint(puzzles.map(puzzle => puzzle.sound))
+  expect "{sides}, separable {separable}, sound {sound}" == expected
 }
