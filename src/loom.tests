@@ -55,3 +55,10 @@ test "the longest float seldom tells a hard pair apart" {
 
   expect told_apart <= 3
 }
+
+test "the sound swatch of a large double cloth doesn't stand out by a longer float" {
+  var rng = random.new(1)
+  original = separable(edit rng, 12, :double_cloth)
+  twin = sound_twin(edit rng, original, lifting.repairs(original)) else panic("no twin")
+  expect longest_float(twin) == longest_float(original)
+}
