@@ -62,3 +62,15 @@ test "the sound swatch of a large double cloth doesn't stand out by a longer flo
   twin = sound_twin(edit rng, original, lifting.repairs(original)) else panic("no twin")
   expect longest_float(twin) == longest_float(original)
 }
+
+// A few small swatches have no such twin, so this can't be asked of every seed.
+test "a hard pair has the same longest float, at every size" {
+  size = each(6..=12)
+  structure = each(Structure.double_cloth, Structure.triple_cloth)
+  var rng = random.new(size)
+  for _ in 0..5 {
+    original = separable(edit rng, size, structure)
+    twin = sound_twin(edit rng, original, lifting.repairs(original)) else panic("no twin")
+    expect longest_float(twin) == longest_float(original)
+  }
+}
