@@ -18,7 +18,9 @@
 6. The pictures show the weaves that the key is about, crossing for crossing.
 
 ## Other rules
-- The two swatches of a pair show the same amount of warp, and are chosen to have floats of like length.
+- The two swatches of a pair show the same amount of warp. Except on an easy sheet, they have the same
+  longest float. In the rare case that no such twin is found (hard, size 8, seed 77), the closest is used.
+- A seed's key is the same from version to version, so it fits a sheet that was printed earlier.
 - Which side lifts apart is random for each pair, so a page may have all three on one side.
 - Warps are lettered from the left and wefts numbered from the top, so a crossing has a name like C4.
 - The key is saved before the sheet. A file of the same name is replaced, and a missing folder is made.

@@ -51,7 +51,8 @@ It's proved that no puzzle can skip this check, and that in one that passes:
   the page or measure text, so it wouldn't notice a line that's too long.
 - That each thread is drawn from end to end, with a sheen, and with shadows where it goes under.
 - That a pair which passes the check is always found, that its layers are as the table above says, and
-  that a hard pair's longest floats are usually alike.
-- That a seed gives the same puzzles as in earlier versions, for one seed at each level.
+  that a hard pair's longest floats are alike, for a few pairs of each size. A rare pair's aren't.
+- That a seed's puzzles don't change unnoticed, for a seed at each level's default size, at size 6, and
+  on a hard sheet at size 12.
 - The options, the file names and the exit codes, and that a crash or a failing disk never leaves half
   a page, or a sheet without its key.

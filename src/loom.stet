@@ -146,15 +146,41 @@ pub fn sound_twin(edit rng: Rng, original: Weave, repairs: [Crossing]) -> Weave?
   var twins = List<Weave>()
   for _ in 0..max_tries {
     if twins.size == twins_to_compare { break }
-    changes = rng.sample(repairs, 1) + rng.sample(decoys, 3)
-    if changes.count(crossing => original.is_warp_on_top(crossing)) != 2 { continue }
-
-    var twin = copy original
-    for crossing in changes { twin = twin.flipped(crossing) }
+    twin = random_variant(edit rng, original, repairs, decoys) else continue
     if lifting.is_sound(twin) { twins.push(twin) }
   }
 
   longest = longest_float(original)
   excess = float_excess(original)
-  twins.min_by(twin => ((longest_float(twin) - longest).abs(), (float_excess(twin) - excess).abs()))
+  closest = try twins.min_by(
+    twin => ((longest_float(twin) - longest).abs(), (float_excess(twin) - excess).abs())
+  )
+
+  // A float from edge to edge is a free thread, which no sound twin can match.
+  if longest_float(closest) == longest or longest == original.size { return closest }
+
+  // In a large double cloth, nearly every twin has a longer float, which would give it away. This
+  // looks further with a copy of the generator, so that a seed's key stays as it has been printed.
+  var spare_rng = copy rng
+  for _ in 0..max_tries {
+    twin = random_variant(edit spare_rng, original, repairs, decoys) else continue
+    if longest_float(twin) == longest and lifting.is_sound(twin) { return twin }
+  }
+
+  closest
+}
+
+// Flips one repair and three decoys, or returns none if those would change how much warp shows.
+fn random_variant(
+  edit rng: Rng,
+  original: Weave,
+  repairs: [Crossing],
+  decoys: [Crossing],
+) -> Weave? {
+  changes = rng.sample(repairs, 1) + rng.sample(decoys, 3)
+  if changes.count(crossing => original.is_warp_on_top(crossing)) != 2 { return none }
+
+  var variant = copy original
+  for crossing in changes { variant = variant.flipped(crossing) }
+  variant
 }

@@ -63,8 +63,9 @@ test "the sound swatch of a large double cloth doesn't stand out by a longer flo
   expect longest_float(twin) == longest_float(original)
 }
 
-// A few small swatches have no such twin, so this can't be asked of every seed.
+// A rare swatch gets no such twin, so this can't be asked of all seeds.
 test "a hard pair has the same longest float, at every size" {
+  set_time_limit(120s)
   size = each(6..=12)
   structure = each(Structure.double_cloth, Structure.triple_cloth)
   var rng = random.new(size)

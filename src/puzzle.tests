@@ -112,7 +112,7 @@ test "a seed still gives the very same swatches, at the default sizes and the la
     (Level.easy, 6, "right right left, separable 8b0a460c, sound e2dc5b8e"),
     (Level.medium, 7, "right left left, separable 51ee962b, sound 07245199"),
     (Level.hard, 8, "left right left, separable 0c6426f2, sound 6aae52a6"),
-    (Level.hard, 12, "left right right, separable d0396226, sound d54aa3fd"),
+    (Level.hard, 12, "left right right, separable d0396226, sound 410bef82"),
   )
   puzzles = Lesson { level, size, seed: 1 }.puzzles()
   sides = puzzles.map(puzzle => puzzle.separable_side.name).join(" ")
