@@ -47,8 +47,8 @@ It's proved that no puzzle can skip this check, and that in one that passes:
 ## What's only tested
 - That the pages show those weaves and answers. test/pages.py, which needs Python 3.10 or later, solves
   sheets of each level and size from the drawn ribbons alone. By where each mark lands on the page, it
-  checks the directions, and the key's sides, lists, dots, colors and order of layers. It doesn't render
-  the page or measure text, so it wouldn't notice a line that's too long.
+  checks the directions, and the key's sides, lists, dots, colors and order of layers. It checks
+  that each line of text fits, in Helvetica or Arial. It doesn't render the page.
 - That each thread is drawn from end to end, with a sheen, and with shadows where it goes under.
 - That a pair which passes the check is always found, that its layers are as the table above says, and
   that a hard pair's longest floats are alike, for a few pairs of each size. A rare pair's aren't.

@@ -3,6 +3,18 @@ import re
 import xml.etree.ElementTree as xml
 from typing import NamedTuple
 
+# The widths of Helvetica's and Arial's characters from space to tilde, in thousandths of an em.
+WIDTHS = """
+    278 278 355 556 556 889 667 191 333 333 389 584 278 333 278 278 556 556 556 556 556 556 556 556
+    556 556 278 278 584 584 584 556 1015 667 667 722 722 667 611 778 722 278 500 667 556 833 722 778
+    667 778 722 667 611 722 667 944 667 667 611 278 278 278 469 556 333 556 556 500 556 556 278 556
+    556 222 222 500 222 833 556 556 556 556 333 500 278 556 500 722 500 500 500 334 260 334 584"""
+EMS = {chr(code): int(width) / 1000 for code, width in enumerate(WIDTHS.split(), 32)}
+EMS["×"] = 0.584
+
+# Headings are wider than plain text, by less than this.
+BOLD = 1.2
+
 
 class Box(NamedTuple):
     left: float
@@ -47,14 +59,15 @@ def matrices(transform):
 class Mark:
     """An element, with the box that it fills on the page. A text's box is just its anchor."""
 
-    def __init__(self, element, matrix=(1, 0, 0, 1, 0, 0)):
+    def __init__(self, element, matrix=(1, 0, 0, 1, 0, 0), word_spacing=0):
         for step in matrices(element.get("transform", "")):
             matrix = then(matrix, step)
         self.matrix = matrix
         self.tag = element.tag.rpartition("}")[2]
         self.text = element.text or ""
         self.get = element.get
-        self.children = [Mark(child, matrix) for child in element]
+        self.word_spacing = float(element.get("word-spacing", word_spacing))
+        self.children = [Mark(child, matrix, self.word_spacing) for child in element]
         points = [self.on_page(x, y) for x, y in self.corners()]
         for child in self.children:
             points += [child.box[:2], child.box[2:]] if child.box else []
@@ -83,6 +96,17 @@ class Mark:
             case "text":
                 return [self.numbers("x", "y")]
         return []
+
+    def letters_box(self):
+        """Returns the box that a text's letters fill on the page."""
+        x, y, size = self.numbers("x", "y", "font-size")
+        assert size > 0
+        width = size * sum(EMS[letter] for letter in self.text)
+        width *= BOLD if self.get("font-weight") == "bold" else 1
+        width += self.word_spacing * self.text.count(" ")
+        left = x - width * {"start": 0, "middle": 0.5, "end": 1}[self.get("text-anchor", "start")]
+        ascent, descent = 0.75 * size, 0.25 * size
+        return Box.around([self.on_page(left, y - ascent), self.on_page(left + width, y + descent)])
 
     def descendants(self):
         """Yields the marks inside this one, in the order that they're painted."""

@@ -223,6 +223,17 @@ def is_legend(mark, group):
     return group.get("class") == "listing" and mark.box.top < group.box.top < mark.box.bottom
 
 
+def check_lines_fit(page):
+    """Each line of text stays on the page, and clear of the other lines and the pictures."""
+    paper = Box(*map(float, page.get("viewBox").split()))
+    pictures = [mark.box for kind in ("swatch", "layer") for mark in page.find("g", kind)]
+    lines = [mark for mark in page.find("text") if mark.text and mark.get("class") != "label"]
+    boxes = [line.letters_box() for line in lines]
+    for at, (line, box) in enumerate(zip(lines, boxes)):
+        assert paper.contains(box), f"{line.text!r} runs off the page"
+        assert not any(map(box.overlaps, pictures + boxes[:at])), f"{line.text!r} runs into a mark"
+
+
 def check_gradients(page):
     """A browser draws nothing, and says nothing, for a fill that the page doesn't define."""
     used = {mark.get("fill") for mark in page.find("rect", "shading")}
@@ -239,6 +250,7 @@ def check_run(level, size, seed):
     assert any("The loose layer is red." in line for line in texts(key))
     for page in key, sheet:
         check_gradients(page)
+        check_lines_fit(page)
         assert f"{level}, {size} × {size}, seed {seed}" in texts(page)
 
     questions = read_rows(sheet)
