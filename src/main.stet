@@ -3,7 +3,7 @@ import cli
 import io
 import ./answer_key
 import ./loom { PuzzleSize }
-import ./puzzle { Lesson, Level }
+import ./puzzle { Lesson, Level, Puzzle }
 import ./sheet
 
 // Saves a sheet of weaving puzzles and its answer key as SVG, and prints their names.
@@ -32,11 +32,10 @@ claim before sheet.draw(_, asked) {
 }
 
 // Adds the path of each page to `saved`, once it's there.
-fn save_pages(lesson: Lesson, folder: Path, edit saved: List<Path>) {
+fn save_pages(lesson: Lesson, puzzles: [Puzzle], folder: Path, edit saved: List<Path>) {
   // Printing to a closed pipe ends the program, which would leave the job half done.
   claim never uses Stdout
 
-  puzzles = lesson.puzzles()
   io.make_folders(folder)
 
   // The key comes first, so that a run that fails never leaves a sheet without its answers.
@@ -60,7 +59,7 @@ fn main() -> u8 {
   }
 
   var saved = List<Path>(), exit_code: u8 = 0
-  save_pages(lesson, options.out?.path() else ".", edit saved) catch e {
+  save_pages(lesson, lesson.puzzles(), options.out?.path() else ".", edit saved) catch e {
     exit_code = io.report(1, "carpet: {e}")
   }
 

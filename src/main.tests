@@ -1,4 +1,5 @@
 // These tests run the real main on a simulated machine.
+import system { FakeDisk }
 import tasks
 import server/scenarios { CommandResult, read_file, run_command, start_command, write_file }
 
@@ -98,6 +99,25 @@ test "pages of the same name are replaced, even by two runs at once" with scenar
     expect run_command("--level easy --seed 1").exit_code == 0
     for path in [easy_key, easy_sheet] { expect saved(path) == saved(path.trim_prefix("class/")) }
   })
+}
+
+// Pages without puzzles are quick to draw, so this reaches many more orders than whole runs do.
+test "two saves at once into a new folder both leave whole pages"
+    with Fs, Disk, FileInfo, FileControl = FakeDisk.new() {
+  lesson = Lesson { level: :easy, size: 6, seed: 1 }
+  simulate(only: [], () => {
+    counts = tasks.map_index(2, _ => {
+      var paths = List<Path>()
+      save_pages(lesson, [], "class", edit paths)
+      paths.size
+    })
+
+    expect counts == [2, 2]
+  })
+
+  expect io.list_names("class").map(name => "class/{name}") == [easy_key, easy_sheet]
+  expect io.read_text(easy_key) == answer_key.draw(lesson, [])
+  expect io.read_text(easy_sheet) == sheet.draw(lesson, [])
 }
 
 test "each level has its own default size" with scenarios {
