@@ -1,6 +1,13 @@
 # Notes
 
 ## Open questions about the spec
+- **May a page repeat a swatch?** Each pair is woven without regard to the others. So on about one hard
+  page in 12,000 at size 6 (seed 16804), and about one in a million at size 8, puzzles 1 and 2 have the
+  same separable swatch, which gives both away. Weaving it again would change those seeds' keys.
+- **Should a hard pair also be alike in how many threads repeat?** The separable swatch tends to have
+  more threads with the very same overs and unders: in 65% of pairs at size 8, against 16% or fewer the
+  other way, and in up to 90% at size 12. That hints at the side, but takes counting. Matching on it
+  would change the sound swatch of most hard pairs.
 - **What is "the loose layer" of a swatch with three layers?** Both the top one and the top two are
   loose groups. So a swatch that students color always has just two layers. Three layers appear only
   where students mend a hard swatch, since in two layers about half of all crossings are repairs.
@@ -25,5 +32,6 @@
 - Warps are lettered from the left and wefts numbered from the top, so a crossing has a name like C4.
 - The key is saved before the sheet. A file of the same name is replaced, and a missing folder is made.
 - The names are printed after the saving is over, so a closed pipe can't cost a page.
-- A wrong option exits with 2, and a page that can't be saved with 1.
+- A wrong option exits with 2, and a page that can't be saved with 1. If the pages are saved but their
+  names can't be printed, it exits with 141 for a closed pipe, and otherwise with 101.
 - A search that finds no fair pair gives up, saves nothing and exits with 101. No seed is known to do that.

@@ -32,8 +32,10 @@ For any level, size and seed:
 - The search for puzzles can't go on forever. Unless it stops with an error, it gives two to color and
   then one to mend, all of that level and size.
 - A sheet isn't drawn until the key that was drawn from the same puzzles has been saved.
+- The code that saves the pages prints nothing to standard output, so a closed pipe can't cut it short.
 
-The proofs stop at the puzzles and their answers. None of them looks at the SVG.
+The proofs stop at the puzzles and their answers. None of them looks at the SVG, and none says that a
+page's three puzzles differ.
 
 ## What's checked on every run
 The swatches are random, so each pair is checked before it's drawn, and the program stops if one fails.
