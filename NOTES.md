@@ -1,20 +1,11 @@
 # Notes
 
 ## Open questions about the spec
-- **May a page repeat a swatch?** Each pair is woven without regard to the others. So on about one hard
-  page in 12,000 at size 6 (seed 16804), and about one in a million at size 8, puzzles 1 and 2 have the
-  same separable swatch, which gives both away. Weaving it again would change those seeds' keys.
-- **Should a hard pair also be alike in how many threads repeat?** The separable swatch tends to have
-  more threads with the very same overs and unders: in 65% of pairs at size 8, against 16% or fewer the
-  other way, and in up to 90% at size 12. That hints at the side, but takes counting. Matching on it
-  would change the sound swatch of most hard pairs.
-- **What is "the loose layer" of a swatch with three layers?** Both the top one and the top two are
-  loose groups. So a swatch that students color always has just two layers. Three layers appear only
-  where students mend a hard swatch, since in two layers about half of all crossings are repairs.
-- **How alike is a look-alike pair?** If the two differed at one crossing, spotting the difference
-  would give the repair away. They differ at four, of which one is a repair.
-- **How small is a swatch?** It's square, with 6 to 12 threads each way. Three layers need six, and
-  more than twelve would be too fine to color.
+- **Which spaces in a weave's file are "extra"?** All that don't part one number from the next. So
+  `x . x .` is a row of four, and `1 + 2` is `1+2`. A tab counts as a space, and the byte-order mark
+  that some Windows editors add is ignored. A capital `X` is a stray character.
+- **May a weft use no treadle?** The ticket gives `-` only to the tie-up, so it's refused in the
+  treadling. Such a weft needs a treadle that raises nothing.
 
 ## Rules that must always hold
 1. In every pair, one swatch holds together and the other lifts apart, and the key says which.
@@ -23,15 +14,44 @@
 4. On a hard sheet, each thread goes both over and under.
 5. A student who is asked to color the loose layer has just one right answer.
 6. The pictures show the weaves that the key is about, crossing for crossing.
+7. For any weave that's checked, the verdict, layers and repairs are right by the key's rules, in the
+   report and on the page alike.
+8. The printed draft weaves exactly the cloth that was given, crossing for crossing.
+9. Every seed gives the same puzzles from version to version, so a key fits a sheet printed earlier.
 
 ## Other rules
-- The two swatches of a pair show the same amount of warp. Except on an easy sheet, they have the same
-  longest float. In the rare case that no such twin is found (hard, size 8, seed 77), the closest is used.
-- A seed's key is the same from version to version, so it fits a sheet that was printed earlier.
-- Which side lifts apart is random for each pair, so a page may have all three on one side.
+Puzzles
+- A swatch is square. One to color has just two layers, so that "the loose layer" means one thing.
+  Three appear only in a hard swatch to mend, and only a hard sheet warns of more than two.
+- The two swatches of a pair differ at four crossings, of which one is a repair, and show the same
+  amount of warp. Except on an easy sheet, they have the same longest float. In the rare case that no
+  such twin is found (hard, size 8, seed 77), the closest is used.
+- A pair isn't matched in how many of its threads are identical.
+- Each pair is woven without regard to the others, so a rare page repeats a swatch (hard, size 6, seed
+  16804). Which side lifts apart is random too, so a page may have all three on one side.
+- Each row of the key says whether its task was to color or to mend.
+- The key is saved before the sheet.
+- A search that finds no fair pair gives up, saves nothing and exits with 101. No seed is known to do that.
+
+Checking a weave
+- The report comes within two seconds, and exits with 0 whatever the verdict.
+- Where several layers could come next, the earliest letter or number goes first.
+- The printed draft has one treadle for each weft. Identical warps share a shaft, and identical wefts a
+  treadle. Both are numbered in order of first use, and a treadle's shafts ascend.
+- Any weave fits one printed page, and can be read. With more than three layers, the third tray and its
+  list hold all the rest, and say so.
+- A failure prints no report and saves nothing. A file that can't be read exits with 1, and a bad one
+  with 2. The message names the file, and the first line at fault, counting blank lines. A file that
+  just ends too soon has no such line. A grid's first row sets how long the others have to be.
+- A number that's repeated, as in `1+1`, counts once.
+- A dot that begins a file's name doesn't start an extension.
+- `--check` with `--level`, `--size` or `--seed` exits with 2, and names that option.
+
+Both
 - Warps are lettered from the left and wefts numbered from the top, so a crossing has a name like C4.
-- The key is saved before the sheet. A file of the same name is replaced, and a missing folder is made.
-- The names are printed after the saving is over, so a closed pipe can't cost a page.
+- A tray's labels are upright. A weft's number is at its left end, or its right where that's crowded.
+- A file of the same name is replaced, and a missing folder is made. A page's path has one slash after
+  the folder, even if `--out` ends with one.
+- Nothing is printed until the saving is over, so a closed pipe can't cost a page.
 - A wrong option exits with 2, and a page that can't be saved with 1. If the pages are saved but their
   names can't be printed, it exits with 141 for a closed pipe, and otherwise with 101.
-- A search that finds no fair pair gives up, saves nothing and exits with 101. No seed is known to do that.
