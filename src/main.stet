@@ -50,6 +50,15 @@ fn save(path: Path, svg: Str, edit saved: List<Path>) {
   saved.push(path)
 }
 
+// One slash follows the folder, however many the teacher ended it with.
+fn printed_name(page: Path) -> Text {
+  path = page.display()
+  (typed_folder, some(name)) = path.cut_last('/') else panic("a page is saved in a folder")
+  var folder = typed_folder
+  while folder.strip_suffix("/") is some(shorter) { folder = shorter }
+  "{folder}/{name}"
+}
+
 fn main() -> u8 {
   options = cli.read<Options>("carpet") catch e { return cli.report(e) }
   lesson = Lesson {
@@ -63,6 +72,6 @@ fn main() -> u8 {
     exit_code = io.report(1, "carpet: {e}")
   }
 
-  for path in saved { Console.print("{path}") }
+  for path in saved { Console.print(printed_name(path)) }
   exit_code
 }

@@ -48,6 +48,16 @@ test "a wrong option exits with 2, and a folder that can't be made with 1" with 
   })
 }
 
+test "one slash follows the folder" with scenarios {
+  (out, folder) = each(("a/", "a"), ("a//", "a"), ("a/b/", "a/b"), ("./", "."))
+  with_tool(() => {
+    expect run_command("--level easy --seed 1 --out {out}").stdout
+      == "{folder}/carpet-easy-6x6-1-key.svg\n{folder}/carpet-easy-6x6-1-sheet.svg\n"
+  })
+}
+
+expect printed_name("//page.svg") == "/page.svg"
+
 const easy_command = "--level easy --seed 1 --out class"
 const easy_key = "class/carpet-easy-6x6-1-key.svg"
 const easy_sheet = "class/carpet-easy-6x6-1-sheet.svg"
