@@ -1,7 +1,7 @@
 // The page that students get. It's drawn from the swatches and the tasks, and not from the answers.
 import markup
 import ./page
-import ./puzzle { Lesson, Puzzle, Task }
+import ./puzzle { Lesson, Level, Puzzle, Task }
 import ./ribbons { Dye }
 import ./weave { Weave }
 
@@ -16,31 +16,33 @@ pub fn draw(lesson: Lesson, puzzles: [Puzzle]) -> Text {
     "crossing with the remaining threads, so that it could be lifted clean off. To find it, pick a thread and imagine lifting it.",
     "Which threads lie on it and have to come too? Which lie on those?",
   ]
-  rows = puzzles.map(puzzle => row(puzzle.task, puzzle.swatch(:left), puzzle.swatch(:right)))
+  rows = puzzles.map(
+    puzzle => row(lesson.level, puzzle.task, puzzle.swatch(:left), puzzle.swatch(:right))
+  )
   page.document(lesson, introduction, "Name ________________________", rows)
 }
 
-fn row(task: Task, left: Weave, right: Weave) -> Html {
-  Html.join([instructions(task), choice(left, 190), choice(right, 480)])
+fn row(level: Level, task: Task, left: Weave, right: Weave) -> Html {
+  Html.join([instructions(level, task), choice(left, 190), choice(right, 480)])
 }
 
-fn instructions(task: Task) -> Html {
+fn instructions(level: Level, task: Task) -> Html {
   heading: Str = match task {
     :color => "Color it"
     :mend => "Mend it"
   }
 
-  details: [Str] = match task {
+  var details: List<Str> = match task {
     :color => ["Color every thread of its", "loose layer."]
-    :mend => [
-      "Circle one crossing where",
-      "swapping over and under",
-      "would make it all hold.",
-      "Take care: it may have",
-      "more than two layers.",
-      "",
-      "Letter ____ Number ____",
-    ]
+    :mend => ["Circle one crossing where", "swapping over and under", "would make it all hold."]
+  }
+
+  if task == :mend {
+    if level == :hard {
+      details.extend(["Take care: it may have", "more than two layers."])
+    }
+
+    details.extend(["", "Letter ____ Number ____"])
   }
 
   """

@@ -173,6 +173,8 @@ def check_puzzle(question, answer, level, size):
     assert texts(answer)[1:] == [f"The {side} one lifts apart"]
 
     task = read_task(question)
+    warns = "it may have more than two layers" in " ".join(texts(question))
+    assert warns == ((level, task) == ("hard", "Mend it"))
     if task == "Color it":
         assert len(loose_groups(swatch.top)) == 1, "there's more than one right answer"
 
