@@ -42,7 +42,8 @@ fn row(puzzle: Puzzle) -> Html {
   drawing.add(Html.join(puzzle.repairs.map(dot)))
   """
     <text x='28' y='36' font-size='17' font-weight='bold'>The {puzzle.separable_side.name} one lifts apart</text>
-    {page.figure(swatch, drawing, -6, 52, 240)}
+    <text x='28' y='53' font-size='13'>The task was to {puzzle.task.name} it</text>
+    {page.figure(swatch, drawing, -6, 60, 240)}
     {answers(layers, puzzle.repairs)}
     {pulled_apart(swatch, layers)}
     """

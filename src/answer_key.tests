@@ -8,12 +8,13 @@ fn listed_under(svg: Str, heading: Str) -> Text {
   lines.map(line => line.trim_suffix("</text>").cut('>').1 else panic("not text")).join(" ")
 }
 
-test "a row names the side, the loose layer and every repair, and has a dot for each" {
+test "a row names the task, the side, the loose layer and every repair, and has a dot for each" {
   var rng = random.new(3)
   puzzle = Puzzle(edit rng, each(Level.all), each(Task.all), each(6, 10))
   svg = row(puzzle).into_text()
 
   loose = puzzle.separable.threads().filter(thread => puzzle.layers[0].has(thread))
+  expect svg.contains(if puzzle.task == :color { "to color it" } else { "to mend it" })
   expect svg.contains("The {puzzle.separable_side.name} one lifts apart")
   expect listed_under(svg, "Loose layer") == loose.map(thread => thread.label()).join(" ")
   expect listed_under(svg, "All {puzzle.repairs.size} repairs")

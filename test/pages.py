@@ -170,9 +170,9 @@ def check_puzzle(question, answer, level, size):
     pair = read_pair(question)
     check_pair(pair, level, size)
     [(side, swatch)] = [(side, each) for side, each in pair.items() if loose_groups(each.top)]
-    assert texts(answer)[1:] == [f"The {side} one lifts apart"]
-
     task = read_task(question)
+    assert texts(answer)[1:] == [f"The {side} one lifts apart", f"The task was to {task.lower()}"]
+
     warns = "it may have more than two layers" in " ".join(texts(question))
     assert warns == ((level, task) == ("hard", "Mend it"))
     if task == "Color it":
