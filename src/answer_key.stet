@@ -4,6 +4,7 @@ import ./lifting { Group }
 import ./page
 import ./puzzle { Lesson, Puzzle }
 import ./ribbons { Dye }
+import ./trays
 import ./weave { Crossing, Thread, Weave }
 
 // These go from dark to light, so that a gray print still tells them apart.
@@ -13,19 +14,15 @@ table Tier | title: Str     | warp: Str | weft: Str {
   bottom   | "Bottom layer" | "#a9cbe2" | "#d9e7ef"
 }
 
+fn Tier.dye(self) -> Dye { Dye { warp: @warp, weft: @weft } }
+
 // One layer as the key shows it, with its threads in the order of their labels.
 data Layer { tier: Tier, threads: List<Thread> }
 
 const text_x = 254
 const repairs_per_line = 8
 
-// The box that the pulled-apart layers fill, and how far each one leans to the right.
-const stack_x = 452
-const stack_y = 14
-const stack_width = 292
-const stack_height = 282
-const stack_gap = 10
-const lean = 64
+const stack = trays.Area { x: 452, y: 14, width: 292, height: 282 }
 
 pub fn draw(lesson: Lesson, puzzles: [Puzzle]) -> Text {
   introduction: [Str] = [
@@ -59,7 +56,7 @@ fn shown_layers(swatch: Weave, groups: [Group]) -> List<Layer> {
 fn color_of(layers: [Layer], thread: Thread) -> Text {
   layer =
     layers.first_where(layer => layer.threads.has(thread)) else panic("every thread is in a layer")
-  Dye { warp: layer.tier.warp, weft: layer.tier.weft }.color_of(thread)
+  layer.tier.dye().color_of(thread)
 }
 
 fn dot(crossing: Crossing) -> Html {
@@ -98,37 +95,7 @@ fn listing(y: Int, heading: Str, lines: [Text]) -> Html {
     """
 }
 
-// Draws the layers one above another, each on a tilted tray, with posts to line up their corners.
 fn pulled_apart(swatch: Weave, layers: [Layer]) -> Html {
-  step = (stack_height + stack_gap) / layers.size
-  depth = step - stack_gap
-  width = stack_width - lean
-  rise = step * (layers.size - 1)
-
-  var parts = List<Html>()
-  for (x, y) in [(lean, 0), (stack_width, 0), (0, depth), (width, depth)] {
-    parts.push(
-      "<path d='M{stack_x + x} {stack_y + y} v{rise}' stroke='#8d8478' stroke-dasharray='3 3'/>\n"
-    )
-  }
-
-  for index, layer in layers {
-    parts.push(tray(swatch, layer, stack_x + lean, stack_y + index * step, width, depth))
-  }
-
-  Html.join(parts)
-}
-
-// Draws one layer on a tray whose far left corner is at x, y.
-fn tray(swatch: Weave, layer: Layer, x: Int, y: Int, width: Int, depth: Int) -> Html {
-  border = page.label_room + 2
-  extent = border + swatch.size * ribbons.pitch + ribbons.fringe + 5
-  scales = [width, 0, -lean, depth].map(length => (F64(length) / F64(extent)).to_fixed(3))
-  drawing = ribbons.draw(swatch, layer.threads, thread => color_of([layer], thread))
-  """
-    <g class='layer' transform='matrix({scales.join(" ")} {x} {y}) translate({border} {border})'>
-    <rect x='{-border}' y='{-border}' width='{extent}' height='{extent}' fill='#f6f2ea' fill-opacity='0.85' stroke='#b9b0a3' stroke-width='0.8'/>
-    {drawing}{ribbons.labels(swatch, layer.threads)}</g>
-
-    """
+  loads = layers.map(layer => trays.Load { threads: layer.threads, dye: layer.tier.dye() })
+  trays.draw(swatch, loads, stack)
 }

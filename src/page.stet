@@ -14,7 +14,7 @@ const header_height = 156
 pub const row_height = 308
 
 // The room for labels above a swatch and to its left, in the units of its grid.
-pub const label_room = 24
+const label_room = 24
 
 // Returns a whole SVG file. Each row is drawn from the left margin, under a rule.
 pub fn document(lesson: Lesson, introduction: [Str], corner: Str, rows: [Html]) -> Text {
@@ -60,7 +60,7 @@ pub fn figure(swatch: Weave, drawing: Html, x: Int, y: Int, side: Int) -> Html {
   scale = (F64(side) / F64(extent)).to_fixed(3)
   """
     <g class='swatch' transform='translate({x} {y}) scale({scale}) translate({label_room} {label_room})'>
-    {drawing}{ribbons.labels(swatch, swatch.threads())}</g>
+    {drawing}{ribbons.labels(swatch)}</g>
 
     """
 }

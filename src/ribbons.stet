@@ -83,11 +83,11 @@ fn rectangle(thread: Thread, stretch: Stretch, class: Str, fill: Str) -> Html {
 }
 
 // Writes each warp's letter above it, and each weft's number to its left.
-pub fn labels(swatch: Weave, shown: [Thread]) -> Html {
+pub fn labels(swatch: Weave) -> Html {
   // This grows with the swatch, which a page shrinks to fit.
   font_size = 5 + swatch.size / 2
   var parts = List<Html>()
-  for thread in shown {
+  for thread in swatch.threads() {
     (x, y) = match thread {
       :warp(column) => (middle(column), -fringe - 4)
       :weft(row) => (-fringe - font_size + 1, middle(row) + font_size / 3)

@@ -79,6 +79,12 @@ class Mark:
     def on_page(self, x, y):
         return then(self.matrix, (1, 0, 0, 1, x, y))[4:]
 
+    def from_page(self, x, y):
+        """Returns the point in this mark's own units that lands at x, y."""
+        a, b, c, d, e, f = self.matrix
+        scale = a * d - b * c
+        return (d * (x - e) - c * (y - f)) / scale, (a * (y - f) - b * (x - e)) / scale
+
     def corners(self):
         match self.tag:
             case "rect":
@@ -107,6 +113,11 @@ class Mark:
         left = x - width * {"start": 0, "middle": 0.5, "end": 1}[self.get("text-anchor", "start")]
         ascent, descent = 0.75 * size, 0.25 * size
         return Box.around([self.on_page(left, y - ascent), self.on_page(left + width, y + descent)])
+
+    def letters_middle(self):
+        """Returns where the middle of a text's capitals or digits lands on the page."""
+        box = self.letters_box()
+        return (box.left + box.right) / 2, box.top + 0.4 * (box.bottom - box.top)
 
     def descendants(self):
         """Yields the marks inside this one, in the order that they're painted."""

@@ -31,10 +31,14 @@ class Picture:
 
     def __init__(self, figure):
         self.figure = figure
+        # A tray's ribbons are tilted and its labels aren't, so labels are read in the ribbons' grid.
+        [cloth] = figure.find("g", "cloth") or [figure]
         labels = figure.find("text", "label")
-        self.columns = {t.text: float(t.get("x")) for t in labels if t.text.isalpha()}
-        self.rows = {t.text: float(t.get("y")) for t in labels if t.text.isdigit()}
+        places = {label.text: cloth.from_page(*label.letters_middle()) for label in labels}
+        self.columns = {name: x for name, (x, _) in places.items() if name.isalpha()}
+        self.rows = {name: y for name, (_, y) in places.items() if name.isdigit()}
         self.threads = set(self.columns) | set(self.rows)
+        assert len(self.threads) == len(labels)
         self.ribbons = figure.find("rect", "ribbon")
         self.top, self.fill = {}, {}
         for warp, weft in itertools.product(self.columns, self.rows):
@@ -44,8 +48,8 @@ class Picture:
             self.fill[warp, weft] = ribbon.get("fill")
 
         # The marks can be compared as they're written, since all are moved to the page alike.
-        assert all(mark.matrix == figure.matrix for mark in figure.descendants())
-        across, tilt, _, down, _, _ = figure.matrix
+        assert all(mark.matrix == cloth.matrix for mark in cloth.descendants())
+        across, tilt, _, down, _, _ = cloth.matrix
         assert across > 0 and down > 0 and tilt == 0, "a picture is mirrored or turned"
         assert sorted(self.columns, key=self.columns.get) == sorted(self.columns)
         assert sorted(self.rows, key=self.rows.get) == sorted(self.rows, key=int)
@@ -236,6 +240,28 @@ def check_lines_fit(page):
         assert not any(map(box.overlaps, pictures + boxes[:at])), f"{line.text!r} runs into a mark"
 
 
+def check_labels(page):
+    """Each label is upright, large enough to read, and clear of the others and of the ribbons."""
+    labels = page.find("text", "label")
+    for label in labels:
+        across, tilt, slant, down, _, _ = label.matrix
+        assert across == down and tilt == slant == 0, f"{label.text} is squashed or slanted"
+        assert down * float(label.get("font-size")) >= 9.5, f"{label.text} is too small"
+    for first, second in itertools.combinations([label.letters_box() for label in labels], 2):
+        assert not first.overlaps(second), "two labels overlap"
+
+    for tray in page.find("g", "layer"):
+        [surface], [cloth] = own(tray, "rect"), own(tray, "g")
+        edges = Box.around(surface.corners())
+        ribbons = [Box.around(ribbon.corners()) for ribbon in cloth.find("rect", "ribbon")]
+        for label in own(tray, "text"):
+            left, top, right, bottom = label.letters_box()
+            corners = list(itertools.product([left, right], [top, bottom]))
+            assert edges.contains(Box.around([surface.from_page(*at) for at in corners]))
+            in_grid = Box.around([cloth.from_page(*at) for at in corners])
+            assert not any(map(in_grid.overlaps, ribbons)), f"{label.text} is on a ribbon"
+
+
 def check_gradients(page):
     """A browser draws nothing, and says nothing, for a fill that the page doesn't define."""
     used = {mark.get("fill") for mark in page.find("rect", "shading")}
@@ -253,6 +279,7 @@ def check_run(level, size, seed):
     for page in key, sheet:
         check_gradients(page)
         check_lines_fit(page)
+        check_labels(page)
         assert f"{level}, {size} × {size}, seed {seed}" in texts(page)
 
     questions = read_rows(sheet)
