@@ -1,27 +1,32 @@
 // Weaves for tests, and a slow model of the spec that tries every group of threads.
-import ./weave { Crossing, SwatchSize, Thread, Weave }
+import ./weave { Crossing, SwatchSize, Thread, ThreadCount, Weave }
 
 // Reads a weave such as "|- -|": a word for each row, with | where the warp is on top.
 pub fn draft(text: Str) -> Weave {
   rows = text.words().list()
-  Weave.new(rows.size, crossing => rows[crossing.row][crossing.column] == '|')
+  size = SwatchSize { warps: rows[0].size, wefts: rows.size }
+  Weave.new(size, crossing => rows[crossing.row][crossing.column] == '|')
 }
 
-// Each number below 2^(size * size) gives a different weave.
-pub fn numbered(size: SwatchSize, number: u64) -> Weave {
-  Weave.new(size, crossing => ((number >> (crossing.row * size + crossing.column)) & 1) == 1)
+// Each number below 2^(warps * wefts) gives a different weave.
+pub fn numbered(warps: ThreadCount, wefts: ThreadCount, number: u64) -> Weave {
+  size = SwatchSize { warps, wefts }
+  Weave.new(size, crossing => ((number >> (crossing.row * warps + crossing.column)) & 1) == 1)
 }
 
 // Tries each way to choose some warps and some wefts, other than none of them or all of them.
 pub fn loose_groups(weave: Weave) -> List<Set<Thread>> {
-  size = weave.size
+  SwatchSize { warps, wefts } = weave.size
   var groups = List<Set<Thread>>()
-  for choice in 1..(1 << (2 * size)) - 1 {
+  for choice in 1..(1 << (warps + wefts)) - 1 {
     if not is_on_top_of_the_rest(weave, choice) { continue }
     var group = Set<Thread>()
-    for at in 0..size {
-      if has_bit(choice, at) { group.add(:warp(at)) }
-      if has_bit(choice, size + at) { group.add(:weft(at)) }
+    for column in 0..warps {
+      if has_bit(choice, column) { group.add(:warp(column)) }
+    }
+
+    for row in 0..wefts {
+      if has_bit(choice, warps + row) { group.add(:weft(row)) }
     }
 
     groups.push(group)
@@ -31,10 +36,10 @@ pub fn loose_groups(weave: Weave) -> List<Set<Thread>> {
 }
 
 fn is_on_top_of_the_rest(weave: Weave, choice: Int) -> Bool {
-  for column in 0..weave.size {
-    for row in 0..weave.size {
+  for column in 0..weave.size.warps {
+    for row in 0..weave.size.wefts {
       has_warp = has_bit(choice, column)
-      has_weft = has_bit(choice, weave.size + row)
+      has_weft = has_bit(choice, weave.size.warps + row)
       if has_warp != has_weft and has_warp != weave.is_warp_on_top(Crossing { column, row }) {
         return false
       }

@@ -12,7 +12,7 @@ test "plain weave and twill hold, and double cloth and a floating thread don't" 
 }
 
 test "every 3 by 3 weave is sound just when no group is loose" {
-  weave = numbered(3, u64(each(0..512)))
+  weave = numbered(3, 3, u64(each(0..512)))
   expect is_sound(weave) == loose_groups(weave).is_empty()
 }
 
@@ -34,6 +34,8 @@ test "layers come from the top down" {
   expect layer_labels(double_cloth) == "AC13 BD24"
   expect layer_labels("|-| ||- |-|") == "A BC123"
   expect layer_labels("|| ||") == "A B 1 2"
+  expect layer_labels("|-|| |||-") == "A C BD12"
+  expect layer_labels("|- -- -| --") == "2 4 AB13"
 }
 
 test "double cloth is mended wherever its layers cross, and two free threads can't be mended" {
@@ -44,8 +46,12 @@ test "double cloth is mended wherever its layers cross, and two free threads can
 
 type SmallSize = Int where 1 <= it <= 4
 
-test "layers and repairs agree with trying every group" (size: SmallSize, number: u16) {
-  weave = numbered(size, number)
+test "layers and repairs agree with trying every group" (
+  warps: SmallSize,
+  wefts: SmallSize,
+  number: u16,
+) {
+  weave = numbered(warps, wefts, number)
   loose = loose_groups(weave)
   found = layers(weave)
 
@@ -55,7 +61,7 @@ test "layers and repairs agree with trying every group" (size: SmallSize, number
     expect loose.has(lifted)
   }
 
-  expect found.sum(layer => layer.size) == 2 * size
+  expect found.sum(layer => layer.size) == warps + wefts
   expect found.all(layer => loose.all(group => group.has_all(layer) or not group.has_any(layer)))
   expect repairs(weave)
     == weave.crossings().filter(crossing => loose_groups(weave.flipped(crossing)).is_empty())

@@ -4,8 +4,9 @@ import random { Rng }
 import ./lifting
 import ./weave { Crossing, Weave }
 
-// Three layers of two threads each need six.
-pub type PuzzleSize = Int where 6 <= it <= weave.max_size
+// The number of threads each way. Three layers of two threads each need six, and more than twelve
+// would be too fine to color.
+pub type PuzzleSize = Int where 6 <= it <= 12
 
 // How the threads are shared among the layers.
 pub table Structure | layer_count: Int {
@@ -33,7 +34,7 @@ const max_tries = 10_000
 
 // Returns a weave that lifts apart into the layers of this structure.
 pub fn separable(edit rng: Rng, size: PuzzleSize, structure: Structure) -> Weave {
-  claim result.size == size
+  claim result.size == weave.square(size)
 
   // Interleaved layers are meant to be hard to spot, so those get the quietest of several tries.
   tries = if structure is :double_cloth | :triple_cloth { cloths_to_compare } else { 1 }
@@ -87,12 +88,12 @@ fn interleaved(edit rng: Rng, size: PuzzleSize, layer_count: Int) -> List<Int> {
 
 // Stacks the layers, and makes each a plain weave, which holds with two threads or more each way.
 fn plain_layers(edit rng: Rng, size: PuzzleSize, plan: Plan) -> Weave {
-  claim result.size == size
+  claim result.size == weave.square(size)
 
   // Scrambling can't change a layer of two threads each way, so each starts over or under by
   // chance.
   phases = List.filled_by(plan.layer_count(), _ => rng.below(2))
-  Weave.new(size, crossing => {
+  Weave.new(weave.square(size), crossing => {
     warp_layer = plan.warps[crossing.column]
     weft_layer = plan.wefts[crossing.row]
     if warp_layer != weft_layer { return warp_layer < weft_layer }
@@ -157,7 +158,7 @@ pub fn sound_twin(edit rng: Rng, original: Weave, repairs: [Crossing]) -> Weave?
   )
 
   // A float from edge to edge is a free thread, which no sound twin can match.
-  if longest_float(closest) == longest or longest == original.size { return closest }
+  if longest_float(closest) == longest or longest == original.size.longer_side() { return closest }
 
   // In a large double cloth, nearly every twin has a longer float, which would give it away. This
   // looks further with a copy of the generator, so that a seed's key stays as it has been printed.

@@ -56,7 +56,7 @@ pub fn paragraph(x: Int, y: Int, font_size: Int, lines: [Str]) -> Html {
 
 // Labels a drawing of a swatch, and fits it in the square whose corner is at x, y.
 pub fn figure(swatch: Weave, drawing: Html, x: Int, y: Int, side: Int) -> Html {
-  extent = label_room + swatch.size * ribbons.pitch + ribbons.fringe
+  extent = label_room + swatch.size.longer_side() * ribbons.pitch + ribbons.fringe
   scale = (F64(side) / F64(extent)).to_fixed(3)
   """
     <g class='swatch' transform='translate({x} {y}) scale({scale}) translate({label_room} {label_room})'>

@@ -85,7 +85,9 @@ table structure_for(level: Level, task: Task) -> Structure {
 }
 
 pub fn Puzzle.new(edit rng: Rng, level: Level, task: Task, size: PuzzleSize) -> Puzzle {
-  claim result.level == level and result.task == task and result.separable.size == size
+  claim result.level == level
+    and result.task == task
+    and result.separable.size == weave.square(size)
 
   separable = loom.separable(edit rng, size, structure_for(level, task))
   sound = loom.sound_twin(edit rng, separable, lifting.repairs(separable))
@@ -131,7 +133,9 @@ pub data Lesson { level: Level, size: PuzzleSize, seed: u64 }
 pub fn Lesson.puzzles(self) -> List<Puzzle> {
   claim result.map(puzzle => puzzle.task) == [:color, :color, :mend]
   claim every puzzle in result {
-    puzzle.level == @level and puzzle.sound.size == @size and puzzle.separable.size == @size
+    puzzle.level == @level
+      and puzzle.sound.size == weave.square(@size)
+      and puzzle.separable.size == weave.square(@size)
   }
 
   claim terminates

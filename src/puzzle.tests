@@ -60,7 +60,7 @@ test "every level and size makes a page, where hard threads go both over and und
   expect puzzles.map(puzzle => puzzle.task) == [:color, :color, :mend]
   for puzzle in puzzles {
     for swatch in [puzzle.sound, puzzle.separable] {
-      expect swatch.size == lesson.size
+      expect swatch.size == weave.square(lesson.size)
       if lesson.level != :hard { continue }
       for thread in swatch.threads() {
         expect swatch.overs(thread).has(true) and swatch.overs(thread).has(false)
@@ -71,7 +71,7 @@ test "every level and size makes a page, where hard threads go both over and und
 
 test "any seed makes a puzzle" (seed: u64, level: Level, task: Task) {
   var rng = random.new(seed)
-  expect Puzzle(edit rng, level, task, 6).separable.size == 6
+  expect Puzzle(edit rng, level, task, 6).separable.size == weave.square(6)
 }
 
 test "the separable swatch is on the left about half of the time" {

@@ -31,9 +31,9 @@ pub fn middle(position: Position) -> Int { position * pitch + pitch / 2 }
 pub fn draw(swatch: Weave, shown: [Thread], color_of: fn(Thread) -> Text) -> Html {
   var parts = List<Html>()
   for thread in shown {
-    whole = Stretch { from: -fringe, to: swatch.size * pitch + fringe }
+    whole = Stretch { from: -fringe, to: swatch.length_of(thread) * pitch + fringe }
     var from = whole.from
-    for at in 0..swatch.size {
+    for at in 0..swatch.length_of(thread) {
       top = swatch.top(thread.crossing_at(at))
       if top == thread or not shown.has(top) { continue }
 
@@ -85,7 +85,7 @@ fn rectangle(thread: Thread, stretch: Stretch, class: Str, fill: Str) -> Html {
 // Writes each warp's letter above it, and each weft's number to its left.
 pub fn labels(swatch: Weave) -> Html {
   // This grows with the swatch, which a page shrinks to fit.
-  font_size = 5 + swatch.size / 2
+  font_size = 5 + swatch.size.longer_side() / 2
   var parts = List<Html>()
   for thread in swatch.threads() {
     (x, y) = match thread {

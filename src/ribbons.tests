@@ -61,8 +61,12 @@ fn point_on(thread: Thread, along: Int) -> (Int, Int) {
 
 type SmallSize = Int where 1 <= it <= 5
 
-test "each crossing shows its top thread and no other" (size: SmallSize, bits: u32) {
-  swatch = numbered(size, bits)
+test "each crossing shows its top thread and no other" (
+  warps: SmallSize,
+  wefts: SmallSize,
+  bits: u32,
+) {
+  swatch = numbered(warps, wefts, bits)
   picture = labeled(swatch, swatch.threads())
   for crossing in swatch.crossings() {
     expect fills_at(picture, 20 * crossing.column + 10, 20 * crossing.row + 10)
@@ -85,17 +89,19 @@ test "a ribbon has shadows only where it goes under" {
 }
 
 test "a thread shows from end to end, except under another" (
-  size: SmallSize,
+  warps: SmallSize,
+  wefts: SmallSize,
   bits: u32,
   removed: u16,
 ) {
-  swatch = numbered(size, bits)
+  swatch = numbered(warps, wefts, bits)
   shown = all_but(swatch, removed)
   picture = labeled(swatch, shown)
   for thread in shown {
-    for along in -7..20 * size + 7 {
+    length = 20 * if thread is :warp(_) { wefts } else { warps }
+    for along in -7..length + 7 {
       var visible = thread
-      if 0 <= along < 20 * size and 2 <= along % 20 < 18 {
+      if 0 <= along < length and 2 <= along % 20 < 18 {
         top = swatch.top(thread.crossing_at(along / 20))
         if shown.has(top) { visible = top }
       }
@@ -124,8 +130,12 @@ fn gradient_of(fill: Str) -> Gradient {
   }
 }
 
-test "each ribbon has a sheen across it, painted over its color" (size: SmallSize, bits: u32) {
-  swatch = numbered(size, bits)
+test "each ribbon has a sheen across it, painted over its color" (
+  warps: SmallSize,
+  wefts: SmallSize,
+  bits: u32,
+) {
+  swatch = numbered(warps, wefts, bits)
   picture = labeled(swatch, swatch.threads())
   for at, patch in picture {
     if patch.class != "ribbon" { continue }
@@ -149,11 +159,12 @@ fn darkest_point(shadow: Patch) -> (Int, Int) {
 }
 
 test "a shadow falls on the lower thread, at each edge of the upper" (
-  size: SmallSize,
+  warps: SmallSize,
+  wefts: SmallSize,
   bits: u32,
   removed: u16,
 ) {
-  swatch = numbered(size, bits)
+  swatch = numbered(warps, wefts, bits)
   shown = all_but(swatch, removed)
   var edges = List<(Int, Int)>()
   for crossing in swatch.crossings() {

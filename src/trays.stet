@@ -70,13 +70,15 @@ fn Tilt.matrix(self) -> Text {
   "matrix({numbers.join(" ")})"
 }
 
-// Fits the swatch's grid inside the tray's margins.
+// Fits a square grid inside the tray's margins, with the swatch in the middle of it.
 fn Tray.cloth_tilt(self, surface: Tilt, swatch: Weave) -> Tilt {
-  extent = F64(swatch.size * ribbons.pitch + 2 * ribbons.fringe)
+  side = swatch.size.longer_side()
+  extent = F64(side * ribbons.pitch + 2 * ribbons.fringe)
   across = F64(@width - 2 * side_margin) / extent
   down = F64(@depth - far_margin - near_margin) / extent
-  inset = F64(ribbons.fringe)
-  (x, y) = surface.on_page(F64(side_margin) + inset * across, F64(far_margin) + inset * down)
+  left = F64(ribbons.fringe + (side - swatch.size.warps) * ribbons.pitch / 2)
+  top = F64(ribbons.fringe + (side - swatch.size.wefts) * ribbons.pitch / 2)
+  (x, y) = surface.on_page(F64(side_margin) + left * across, F64(far_margin) + top * down)
   Tilt { x, y, across, down, slope: surface.slope }
 }
 
@@ -84,7 +86,7 @@ fn Tray.cloth_tilt(self, surface: Tilt, swatch: Weave) -> Tilt {
 // shallow tray, neighboring wefts are closer than a line of text, so the second goes on the right.
 fn labels(swatch: Weave, threads: [Thread], cloth: Tilt) -> Html {
   start = F64(-ribbons.fringe)
-  end = F64(swatch.size * ribbons.pitch + ribbons.fringe)
+  end = F64(swatch.size.warps * ribbons.pitch + ribbons.fringe)
   var parts = List<Html>(), left_is_free_from = 0.0
   for thread in threads {
     match thread {

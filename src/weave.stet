@@ -1,9 +1,15 @@
 // A swatch of plain overs and unders, and the names of its parts.
 
-pub const max_size = 12
+pub const max_size = 24
 
-// The number of threads each way.
-pub type SwatchSize = Int where 1 <= it <= max_size
+// The number of threads one way.
+pub type ThreadCount = Int where 1 <= it <= max_size
+
+pub data SwatchSize { warps: ThreadCount, wefts: ThreadCount }
+
+pub fn square(side: ThreadCount) -> SwatchSize { SwatchSize { warps: side, wefts: side } }
+
+pub fn SwatchSize.longer_side(self) -> ThreadCount { max(@warps, @wefts) }
 
 // A column counted from the left, or a row counted from the top.
 pub type Position = Int where 0 <= it < max_size
@@ -27,13 +33,13 @@ pub fn Weave.new(size: SwatchSize, is_warp_on_top: fn(Crossing) -> Bool) -> Weav
 
 pub spec fn Weave.has_thread(self, thread: Thread) -> Bool {
   match thread {
-    :warp(column) => column < @size
-    :weft(row) => row < @size
+    :warp(column) => column < @size.warps
+    :weft(row) => row < @size.wefts
   }
 }
 
 pub spec fn Weave.has_crossing(self, crossing: Crossing) -> Bool {
-  crossing.column < @size and crossing.row < @size
+  crossing.column < @size.warps and crossing.row < @size.wefts
 }
 
 pub spec fn Thread.passes_through(self, crossing: Crossing) -> Bool {
@@ -45,8 +51,8 @@ pub fn Weave.threads(self) -> List<Thread> {
   claim every thread: Thread { result.has(thread) == @has_thread(thread) }
 
   var threads = List<Thread>()
-  for column in 0..@size { threads.push(:warp(column)) }
-  for row in 0..@size { threads.push(:weft(row)) }
+  for column in 0..@size.warps { threads.push(:warp(column)) }
+  for row in 0..@size.wefts { threads.push(:weft(row)) }
   threads
 }
 
@@ -56,11 +62,11 @@ pub fn Weave.crossings(self) -> List<Crossing> {
   claim result.all_distinct(crossing => crossing)
 
   var crossings = List<Crossing>()
-  for column in 0..@size {
-    for row in 0..@size {
+  for column in 0..@size.warps {
+    for row in 0..@size.wefts {
       invariant every done: Crossing {
         crossings.has(done)
-          == ((done.column < column and done.row < @size)
+          == ((done.column < column and done.row < @size.wefts)
             or (done.column == column and done.row < row))
       }
 
@@ -109,9 +115,14 @@ pub fn Thread.label(self) -> Text {
 
 pub fn Crossing.label(self) -> Text { Thread.warp(@column).label() + Thread.weft(@row).label() }
 
+// Returns how many threads this one crosses.
+pub fn Weave.length_of(self, thread: Thread) -> ThreadCount {
+  if thread is :warp(_) { @size.wefts } else { @size.warps }
+}
+
 // Follows a thread from its start, and says at each crossing whether it goes over.
 pub fn Weave.overs(self, thread: Thread) -> List<Bool> {
-  List.filled_by(@size, at => @top(thread.crossing_at(at)) == thread)
+  List.filled_by(@length_of(thread), at => @top(thread.crossing_at(at)) == thread)
 }
 
 // Returns where this thread meets the one at `position` in the other direction.

@@ -5,6 +5,15 @@ test "warps have letters, and wefts have numbers" {
   expect weave.threads().map(thread => thread.label()).join(" ") == "A B 1 2"
   expect weave.crossings().map(crossing => crossing.label()).join(" ") == "A1 A2 B1 B2"
   expect Crossing { column: 11, row: 11 }.label() == "L12"
+  expect Crossing { column: 23, row: 23 }.label() == "X24"
+}
+
+test "a weave needn't be square" {
+  weave = draft("||- -|-")
+  expect weave.threads().map(thread => thread.label()).join(" ") == "A B C 1 2"
+  expect weave.crossings().map(crossing => crossing.label()).join(" ") == "A1 A2 B1 B2 C1 C2"
+  expect weave.overs(:warp(0)) == [true, false]
+  expect weave.overs(:weft(0)) == [false, false, true]
 }
 
 test "a flip swaps over and under at one crossing" {
