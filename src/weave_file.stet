@@ -1,0 +1,139 @@
+// Reads a student's weave, which is written as a grid or as a loom draft.
+import ./weave { SwatchSize, ThreadCount, Weave }
+
+const min_threads = 2
+
+// Shafts and treadles are numbered from 1 to this.
+const max_number = 24
+
+pub table Problem | message: LogLine {
+  warp_count      | "a weave has 2 to 24 warps"
+  weft_count      | "a weave has 2 to 24 wefts"
+  stray_mark      | "a grid has only x and . in its rows"
+  uneven_row      | "this row isn't as long as the first"
+  no_threading    | "a draft begins with threading:"
+  no_tie_up       | "tie-up: has to come after the threading"
+  no_treadling    | "treadling: has to come after the tie-up"
+  extra_line      | "a draft ends with its treadling"
+  bad_shaft       | "a shaft is a number from 1 to 24"
+  bad_treadle     | "a treadle is a number from 1 to 24"
+  treadle_count   | "a tie-up has 1 to 24 treadles"
+  unknown_treadle | "this uses a treadle that the tie-up lacks"
+}
+
+// No line is at fault in a file that just ends too soon.
+pub data BadFile { line_number: Int?, problem: Problem }
+
+pub BadFile is Shown {
+  fn text(self) -> LogLine {
+    number = @line_number else return @problem.message
+    "line {number}: {@problem.message}"
+  }
+}
+
+// A line that isn't blank. Its number counts those that are.
+data Line { number: Int, text: Str }
+
+fn Line.fault(self, problem: Problem) -> BadFile { BadFile { line_number: @number, problem } }
+
+// Each line is checked in full before the next, so a failure names the first one at fault.
+pub fn read(contents: [u8]) -> Weave {
+  // A byte that isn't UTF-8 becomes a stray character on its own line.
+  decoded = contents.utf8_lossy()
+  var lines = List<Line>()
+  for index, text in decoded.trim_prefix("\u{feff}").lines() {
+    if not text.is_blank() { lines.push(Line { number: index + 1, text }) }
+  }
+
+  if lines.first() is some(first) and first.text.has(':') {
+    read_draft(lines)
+  } else {
+    read_grid(lines)
+  }
+}
+
+fn thread_count(count: Int) -> ThreadCount? {
+  if count < min_threads { none } else { ThreadCount.of(count) }
+}
+
+fn read_grid(lines: [Line]) -> Weave {
+  var rows = List<Text>()
+  for line in lines {
+    row = line.text.words().list().join("")
+    if not row.bytes.all(mark => mark is 'x' | '.') { fail line.fault(:stray_mark) }
+    if rows.first() is some(first) and row.size != first.size { fail line.fault(:uneven_row) }
+    if thread_count(row.size) is none { fail line.fault(:warp_count) }
+    if rows.size == weave.max_size { fail line.fault(:weft_count) }
+    rows.push(row)
+  }
+
+  wefts = thread_count(rows.size) else fail BadFile { line_number: none, problem: :weft_count }
+  size = SwatchSize { warps: rows[0].size, wefts }
+  Weave.new(size, crossing => rows[crossing.row][crossing.column] == 'x')
+}
+
+fn read_draft(lines: [Line]) -> Weave {
+  threading = read_threading(after_heading(lines, 0, "threading", :no_threading))
+  tie_up = read_tie_up(after_heading(lines, 1, "tie-up", :no_tie_up))
+  treadling = read_treadling(after_heading(lines, 2, "treadling", :no_treadling), tie_up.size)
+  if lines.get(3) is some(extra) { fail extra.fault(:extra_line) }
+
+  Weave.new(SwatchSize { warps: threading.size, wefts: treadling.size }, crossing => {
+    shaft = threading[crossing.column]
+    treadling[crossing.row].any(treadle => tie_up[treadle - 1].has(shaft))
+  })
+}
+
+// Returns what follows the colon on one of a draft's lines.
+fn after_heading(lines: [Line], index: Int, heading: Str, problem: Problem) -> Line {
+  line = lines.get(index) else fail BadFile { line_number: none, problem }
+  (found, some(text)) = line.text.cut(':') else fail line.fault(problem)
+  if found.trim() != heading { fail line.fault(problem) }
+  Line { number: line.number, text }
+}
+
+// Returns each warp's shaft.
+fn read_threading(line: Line) -> List<Int> {
+  shafts = line.entries().map(entry => number(entry) else fail line.fault(:bad_shaft))
+  if thread_count(shafts.size) is none { fail line.fault(:warp_count) }
+  shafts
+}
+
+// Returns the shafts that each treadle raises.
+fn read_tie_up(line: Line) -> List<Set<Int>> {
+  treadles = line.entries().map(entry => {
+    if entry == "-" { Set<Int>() } else { numbers(entry) else fail line.fault(:bad_shaft) }
+  })
+
+  if not (1 <= treadles.size <= max_number) { fail line.fault(:treadle_count) }
+  treadles
+}
+
+// Returns each weft's treadles.
+fn read_treadling(line: Line, treadle_count: Int) -> List<Set<Int>> {
+  wefts = line.entries().map(entry => numbers(entry) else fail line.fault(:bad_treadle))
+  if thread_count(wefts.size) is none { fail line.fault(:weft_count) }
+  if wefts.any(treadles => treadles.any(treadle => treadle > treadle_count)) {
+    fail line.fault(:unknown_treadle)
+  }
+
+  wefts
+}
+
+// Splits a line at its spaces, apart from those beside a plus.
+fn Line.entries(self) -> List<Text> {
+  closed_up = @text.split('+').map(part => part.trim()).join("+")
+  closed_up.words().map(word => "{word}")
+}
+
+// Reads an entry such as 1+4.
+fn numbers(entry: Str) -> Set<Int>? {
+  var found = Set<Int>()
+  for digits in entry.split('+') { found.add(try number(digits)) }
+  found
+}
+
+fn number(digits: Str) -> Int? {
+  value = try digits.parse_digits(10)
+  if 1 <= value <= max_number { Int(value) } else { none }
+}

@@ -1,0 +1,110 @@
+import random
+import ./drafts { draft }
+import ./loom_draft { LoomDraft }
+
+// Returns the number of the line at fault, if there is one, and the name of the problem.
+fn refusal(contents: [u8]) -> Text {
+  _ = read(contents) catch e {
+    return if e.line_number is some(line) { "{line} {e.problem.name}" } else { e.problem.name }
+  }
+
+  "accepted"
+}
+
+test "a grid has a line for each weft, with x where the warp is on top" {
+  contents = each(
+    "x.xx\nxxx.\n",
+    "x.xx\nxxx.",
+    "\r\nx.xx \r\nxxx.\r\n\r\n",
+    "\u{feff}  x . x x\n \t \n\txx x.\r",
+  )
+  expect read(contents) == draft("|-|| |||-")
+}
+
+test "a draft has a warp on top where any of the weft's treadles raises its shaft" {
+  contents = each(
+    "threading: 24 1 2\ntie-up: 1 - 2+24 7\ntreadling: 1 2 3 3+1\n",
+    "\r\n  threading :24  1\t2 \r\n\r\ntie-up: 1+1 - 24 + 2 7\r\ntreadling: 01 2+4 3 1 +3",
+  )
+  expect read(contents) == draft("-|- --- |-| |||")
+}
+
+test "a bad grid is refused at its first fault" {
+  expect refusal("x.x.\n\n.x.x\nx.x\n") == "4 uneven_row"
+  expect refusal("x.\n.x.\nxo\n") == "2 uneven_row"
+  expect refusal("x.\n.X\n.\n") == "2 stray_mark"
+  expect refusal("x.\n.×\n") == "2 stray_mark"
+  expect refusal(concat(["x.\n.", [0xff], "\n"])) == "2 stray_mark"
+  expect refusal("x.\n.x\ntreadling: 1 2\n") == "3 stray_mark"
+  expect refusal("\nx\n.\n") == "2 warp_count"
+  expect refusal("{"x".repeat(25)}\n".repeat(2)) == "1 warp_count"
+  expect refusal("x.\n".repeat(25) + "oo\n") == "25 weft_count"
+  expect refusal(each("", "\n \n", "x.\n")) == "weft_count"
+}
+
+const threading = "threading: 1 2\n"
+const tie_up = "tie-up: 1 2\n"
+const treadling = "treadling: 1 2\n"
+
+test "a draft has just its three lines, in order" {
+  expect refusal(threading + tie_up + treadling) == "accepted"
+  expect refusal(tie_up + threading + treadling) == "1 no_threading"
+  expect refusal(threading + treadling) == "2 no_tie_up"
+  expect refusal(threading + "\ntie-up 1 2\n" + treadling) == "3 no_tie_up"
+  expect refusal(threading) == "no_tie_up"
+  expect refusal(threading + tie_up + "\n") == "no_treadling"
+  expect refusal(threading + tie_up + treadling + "\n" + treadling) == "5 extra_line"
+  expect refusal(threading + "tie-up: 0\n") == "2 bad_shaft"
+  expect refusal(threading + tie_up + "treadling: 1 3\nx.\n") == "3 unknown_treadle"
+}
+
+test "shafts and treadles are numbers from 1 to 24" {
+  entry = each("0", "25", "-1", "2+", "2++1", "2+-", "1,2", "1.0", "x", "99999999999999999999")
+  expect refusal("threading: 1 {entry}\n" + tie_up + treadling) == "1 bad_shaft"
+  expect refusal(threading + "tie-up: 1 {entry}\n" + treadling) == "2 bad_shaft"
+  expect refusal(threading + tie_up + "treadling: 1 {entry}\n") == "3 bad_treadle"
+}
+
+test "a warp has one shaft, and a weft has a treadle that the tie-up gives" {
+  expect refusal("threading: 1 {each("1+2", "+2", "-")}\n" + tie_up + treadling) == "1 bad_shaft"
+  expect refusal(threading + tie_up + "treadling: 1 -\n") == "3 bad_treadle"
+  expect refusal(threading + tie_up + "treadling: 1 2+3\n") == "3 unknown_treadle"
+}
+
+test "a draft has 2 to 24 threads each way, and 1 to 24 treadles" {
+  ones = " 1".repeat(each(0, 1, 25))
+  expect refusal("threading:{ones}\n" + tie_up + treadling) == "1 warp_count"
+  expect refusal(threading + tie_up + "treadling:{ones}\n") == "3 weft_count"
+  expect refusal(threading + "tie-up:{" 1".repeat(each(0, 25))}\n" + treadling) == "2 treadle_count"
+}
+
+type FileSize = Int where 2 <= it <= 24
+
+fn expect_round_trip(warps: FileSize, wefts: FileSize, seed: u64) {
+  var rng = random.new(seed)
+  rows = List.filled_by(wefts, _ => {
+    List.filled_by(warps, _ => if rng.below(2) == 0 { "x" } else { "." }).join("")
+  })
+
+  given = read(rows.join("\n"))
+  expect given == draft(rows.join(" ").replace("x", "|"))
+  expect read(LoomDraft(given).lines().join("\n")) == given
+}
+
+test "the printed draft of any grid weaves that grid" (
+  warps: FileSize,
+  wefts: FileSize,
+  seed: u64,
+) {
+  expect_round_trip(warps, wefts, seed)
+}
+
+test "the smallest and the largest weaves are read in both forms" {
+  expect_round_trip(each(2, 24), each(2, 24), 1)
+}
+
+test "a damaged file is read or refused, and never panics" (at: u8, damage: List<u8>) {
+  whole = each("x.x\n.x.\n", threading + "tie-up: 1+2 -\n" + treadling)
+  cut = at % whole.size
+  _ = refusal(concat([whole[..cut], damage, whole[cut + 1..]]))
+}
