@@ -1,18 +1,27 @@
 // carpet [--level LEVEL] [--size N] [--seed N] [--out FOLDER]
+// carpet --check FILE [--out FOLDER]
 import cli
 import io
 import ./answer_key
+import ./findings { Findings }
 import ./loom { PuzzleSize }
 import ./puzzle { Lesson, Level, Puzzle }
+import ./report
 import ./sheet
+import ./weave_file
 
-// Saves a sheet of weaving puzzles and its answer key as SVG, and prints their names.
+// Saves a sheet of weaving puzzles and its answer key as SVG, and prints their names. Or
+// checks whether a weave of your own holds together.
 data Options {
-  level: Level = :medium,  // how well the loose layer is hidden
-  size: PuzzleSize?,       // threads each way (6, 7 or 8 by default, from easy to hard)
-  seed: u64?,              // the same seed gives the same puzzles (random by default)
-  out: cli.File?,          // where to save (this folder by default)
+  level: Level?,      // how well the loose layer is hidden (medium by default)
+  size: PuzzleSize?,  // threads each way (6, 7 or 8 by default, from easy to hard)
+  seed: u64?,         // the same seed gives the same puzzles (random by default)
+  check: cli.File?,   // check the grid or the loom draft in this file
+  out: cli.File?,     // where to save (this folder by default)
 }
+  where check is none or level is none, "--level can't be used with --check",
+    check is none or size is none, "--size can't be used with --check",
+    check is none or seed is none, "--seed can't be used with --check"
 
 Options is cli.Cli { level as "-l --level", out as "-o --out FOLDER" }
 
@@ -59,19 +68,34 @@ fn printed_name(page: Path) -> Text {
   "{folder}/{name}"
 }
 
-fn main() -> u8 {
-  options = cli.read<Options>("carpet") catch e { return cli.report(e) }
-  lesson = Lesson {
-    level: options.level,
-    size: options.size else options.level.default_size,
-    seed: options.seed else u64(Random.below(fresh_seeds)),
-  }
-
+fn make_puzzles(lesson: Lesson, folder: Path) -> u8 {
   var saved = List<Path>(), exit_code: u8 = 0
-  save_pages(lesson, lesson.puzzles(), options.out?.path() else ".", edit saved) catch e {
+  save_pages(lesson, lesson.puzzles(), folder, edit saved) catch e {
     exit_code = io.report(1, "carpet: {e}")
   }
 
   for path in saved { Console.print(printed_name(path)) }
   exit_code
+}
+
+fn check_weave(file: Path) -> u8 {
+  contents = io.read(file) catch e { return io.report(1, "carpet: {e}") }
+  swatch = weave_file.read(contents) catch e { return io.report(2, "carpet: {file}: {e}") }
+  for line in report.lines(Findings(swatch)) { Console.print(line) }
+  0
+}
+
+fn main() -> u8 {
+  options = cli.read<Options>("carpet") catch e { return cli.report(e) }
+  folder = options.out?.path() else "."
+  if options.check is some(file) { return check_weave(file.path()) }
+
+  level = options.level else :medium
+  lesson = Lesson {
+    level,
+    size: options.size else level.default_size,
+    seed: options.seed else u64(Random.below(fresh_seeds)),
+  }
+
+  make_puzzles(lesson, folder)
 }

@@ -147,3 +147,73 @@ test "each run gets a new seed, which makes its page again" with scenarios {
     expect saved(again) == saved(path)
   })
 }
+
+test "a weave that holds gets just its verdict and its draft" with scenarios {
+  with_tool(() => {
+    write_file("twill.txt", "xx..xx\n.xx..x\n..xx..\nx..xx.\n")
+    expect run_command("--check twill.txt") == CommandResult {
+      stdout: """
+        6 warps, 4 wefts: holds together
+        threading: 1 2 3 4 1 2
+        tie-up: 1+2 2+3 3+4 1+4
+        treadling: 1 2 3 4
+
+        """,
+    }
+  })
+}
+
+test "a draft that lifts apart gets its layers, its repairs and a plainer draft" with scenarios {
+  with_tool(() => {
+    write_file(
+      "drafts/double.v2.txt",
+      "threading: 4 3 2 1\ntie-up: 4 2 3 1 2+4 8\ntreadling: 1 3+5 2 5+4\n",
+    )
+    expect run_command("--check drafts/double.v2.txt --out class/") == CommandResult {
+      stdout: """
+        4 warps, 4 wefts: lifts apart
+        layer 1: A C 1 3
+        layer 2: B D 2 4
+        repairs: A2 A4 B1 B3 C2 C4 D1 D3
+        threading: 1 2 3 4
+        tie-up: 1 1+2+3 3 1+3+4
+        treadling: 1 2 3 4
+
+        """,
+    }
+  })
+}
+
+test "a bad file exits with 2, and the message names it and the line at fault" with scenarios {
+  (contents, message) = each(
+    ("x.x.\n\n.x.x\nx.x\n", "line 4: this row isn't as long as the first"),
+    (
+      "threading: 1 2 1 2\ntie-up: 1 2\ntreadling: 1 2 3 2\n",
+      "line 3: this uses a treadle that the tie-up lacks",
+    ),
+    ("x.x.\n", "a weave has 2 to 24 wefts"),
+  )
+  with_tool(() => {
+    write_file("slip.txt", contents)
+    expect run_command("--check slip.txt")
+      == CommandResult { exit_code: 2, stderr: "carpet: slip.txt: {message}\n" }
+  })
+}
+
+test "a file that can't be read exits with 1" with scenarios {
+  file = each("missing.txt", "drafts")
+  with_tool(() => {
+    write_file("drafts/plain.txt", "x.\n.x\n")
+    result = run_command("--check {file}")
+    expect result.exit_code == 1 and result.stdout == "" and result.stderr.contains(file)
+  })
+}
+
+test "a check refuses the puzzles' options, even at their defaults" with scenarios {
+  (option, value) = each(("--level", "medium"), ("--size", "7"), ("--seed", "1"))
+  with_tool(() => {
+    write_file("plain.txt", "x.\n.x\n")
+    result = run_command("--check plain.txt {option} {value}")
+    expect result.exit_code == 2 and result.stdout == "" and result.stderr.contains(option)
+  })
+}
