@@ -52,19 +52,22 @@ fn lifted_with(weave: Weave, start: Thread) -> Group {
   }
 }
 
-// A weave is sound if lifting any one thread brings all the others with it.
+// Returns the threads that would each bring `target` up. They're the ones that come with it when
+// it's pulled from below.
+fn lifters_of(weave: Weave, target: Thread) -> Group { lifted_with(weave.turned_over(), target) }
+
+// A weave is sound if one thread brings up all the others, and each of them brings it up.
 pub fn is_sound(weave: Weave) -> Bool {
   claim result == holds_together(weave)
   claim never panics
   claim terminates
 
   threads = weave.threads()
-  for start in threads {
-    lifted = lifted_with(weave, start)
-    if not threads.all(thread => lifted.has(thread)) { return false }
-  }
+  lifted = lifted_with(weave, :warp(0))
+  if not threads.all(thread => lifted.has(thread)) { return false }
 
-  true
+  lifters = lifters_of(weave, :warp(0))
+  threads.all(thread => lifters.has(thread))
 }
 
 // Whether `listed` has just the crossings where swapping over and under makes the weave hold.
@@ -206,7 +209,8 @@ fn top_layer(weave: Weave, removed: Group) -> Group {
       every thread in layer { brings_up(weave, thread, start) }
     }
 
-    if layer.all(thread => lifted_with(weave, thread).has(start)) { return layer }
+    lifters = lifters_of(weave, start)
+    if layer.all(thread => lifters.has(thread)) { return layer }
   }
 
   panic("whatever is left of a weave has a top layer")

@@ -105,6 +105,11 @@ pub fn Weave.flipped(self, crossing: Crossing) -> Weave {
   Weave { size: @size, warp_on_top }
 }
 
+// Returns this weave with over and under swapped at every crossing, as if seen from below.
+pub fn Weave.turned_over(self) -> Weave {
+  Weave.new(@size, crossing => not @is_warp_on_top(crossing))
+}
+
 // Warps are lettered from A, and wefts are numbered from 1.
 pub fn Thread.label(self) -> Text {
   match self {
