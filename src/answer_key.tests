@@ -19,7 +19,7 @@ test "a row names the task, the side, the loose layer and every repair, and has 
   expect listed_under(svg, "Loose layer") == loose.map(thread => thread.label()).join(" ")
   expect listed_under(svg, "All {puzzle.repairs.size} repairs")
     == puzzle.repairs.map(crossing => crossing.label()).join(" ")
-  expect puzzle.repairs.all(crossing => svg.contains(dot(crossing).text()))
+  expect puzzle.repairs.all(crossing => svg.contains(answers.dot(crossing).text()))
   expect svg.count("r='3.4'") == puzzle.repairs.size
   expect svg.count("class='layer'") == puzzle.layers.size
 }
@@ -27,7 +27,7 @@ test "a row names the task, the side, the loose layer and every repair, and has 
 test "the longest lists stay inside their row" {
   var rng = random.new(1)
   puzzle = Puzzle(edit rng, :hard, each(Task.all), 12)
-  svg = answers(shown_layers(puzzle.separable, puzzle.layers), puzzle.repairs).into_text()
+  svg = lists(answers.shown_layers(puzzle.separable, puzzle.layers), puzzle.repairs).into_text()
   for rest in svg.split_text(" y='").list()[1..] {
     expect rest.cut('\'').0.to_int() is some(y) and y <= page.row_height - 8
   }

@@ -1,4 +1,4 @@
-// The layout that a sheet and its key share.
+// The layout that all pages share.
 import markup
 import ./puzzle { Lesson }
 import ./ribbons
@@ -9,7 +9,8 @@ const title = "Will the Carpet Hold?"
 // This prints at 189 by 251 mm, which fits inside a browser's margins on A4 and on US Letter.
 const width = 840
 const height = 1116
-const margin = 48
+pub const margin = 48
+const right = width - margin
 const header_height = 156
 pub const row_height = 308
 
@@ -18,7 +19,6 @@ const label_room = 24
 
 // Returns a whole SVG file. Each row is drawn from the left margin, under a rule.
 pub fn document(lesson: Lesson, introduction: [Str], corner: Str, rows: [Html]) -> Text {
-  right = width - margin
   var body = paragraph(margin, 106, 13, introduction)
   for index, row in rows {
     body.add("""
@@ -30,12 +30,18 @@ pub fn document(lesson: Lesson, introduction: [Str], corner: Str, rows: [Html]) 
       """)
   }
 
+  details = "{lesson.level.name}, {lesson.size} × {lesson.size}, seed {lesson.seed}"
+  titled(details, corner, body)
+}
+
+// Returns a whole SVG file, with the title above `body` and two lines in the top right corner.
+pub fn titled(details: Str, corner: Str, body: Html) -> Text {
   svg: Html = """
     <svg xmlns='http://www.w3.org/2000/svg' width='189mm' height='251mm' viewBox='0 0 {width} {height}' font-family='Helvetica, Arial, sans-serif' fill='#2b2622'>
     <title>{title}</title>
     {ribbons.gradients}<rect width='{width}' height='{height}' fill='#fff'/>
     <text x='{margin}' y='76' font-family='Georgia, serif' font-size='32' font-weight='bold'>{title}</text>
-    <text x='{right}' y='52' font-size='11' text-anchor='end'>{lesson.level.name}, {lesson.size} × {lesson.size}, seed {lesson.seed}</text>
+    <text x='{right}' y='52' font-size='11' text-anchor='end'>{details}</text>
     <text x='{right}' y='76' font-size='13' text-anchor='end'>{corner}</text>
     {body}</svg>
 

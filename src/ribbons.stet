@@ -18,6 +18,9 @@ pub fn Dye.color_of(self, thread: Thread) -> Str {
   if thread is :warp(_) { @warp } else { @weft }
 }
 
+// These are pale enough to color over.
+const undyed = Dye { warp: "#f8e7c0", weft: "#d9e7ef" }
+
 // A page needs these once, for all of its ribbons.
 pub const gradients: Html = embed "gradients.svg"
 
@@ -46,6 +49,10 @@ pub fn draw(swatch: Weave, shown: [Thread], color_of: fn(Thread) -> Text) -> Htm
   }
 
   Html.join(parts)
+}
+
+pub fn draw_undyed(swatch: Weave) -> Html {
+  draw(swatch, swatch.threads(), thread => undyed.color_of(thread))
 }
 
 // Draws one visible stretch, with a shadow at each end where it dives under another thread.

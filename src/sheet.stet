@@ -2,11 +2,8 @@
 import markup
 import ./page
 import ./puzzle { Lesson, Level, Puzzle, Task }
-import ./ribbons { Dye }
+import ./ribbons
 import ./weave { Weave }
-
-// These are pale enough to color over.
-const undyed = Dye { warp: "#f8e7c0", weft: "#d9e7ef" }
 
 const swatch_side = 264
 
@@ -54,9 +51,8 @@ fn instructions(level: Level, task: Task) -> Html {
 
 // Draws a swatch with a box to check below it.
 fn choice(swatch: Weave, x: Int) -> Html {
-  drawing = ribbons.draw(swatch, swatch.threads(), thread => undyed.color_of(thread))
   """
-    {page.figure(swatch, drawing, x, 8, swatch_side)}
+    {page.figure(swatch, ribbons.draw_undyed(swatch), x, 8, swatch_side)}
     <rect x='{x + 104}' y='282' width='14' height='14' rx='2' fill='none' stroke='#2b2622'/>
     <text x='{x + 125}' y='294' font-size='13'>lifts apart</text>
 

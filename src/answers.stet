@@ -1,0 +1,85 @@
+// How a weave that lifts apart is explained: by colors, dots, lists and trays.
+import markup
+import ./lifting { Group }
+import ./page
+import ./ribbons { Dye }
+import ./trays
+import ./weave { Crossing, Thread, Weave }
+
+// These go from dark to light, so that a gray print still tells them apart.
+table Tier | title: Str     | warp: Str | weft: Str {
+  top      | "Loose layer"  | "#c23b2e" | "#de6a4e"
+  middle   | "Middle layer" | "#dfa326" | "#edc254"
+  bottom   | "Bottom layer" | "#a9cbe2" | "#d9e7ef"
+}
+
+fn Tier.dye(self) -> Dye { Dye { warp: @warp, weft: @weft } }
+
+// One layer as a page shows it, with its threads in the order of their labels.
+pub type Layer { tier: Tier, threads: List<Thread> }
+
+pub const about_dots = "A dot marks each repair: swap over and under at any one of them, and the swatch holds together. No other crossing will do."
+
+pub fn shown_layers(swatch: Weave, groups: [Group]) -> List<Layer> {
+  List.filled_by(groups.size, at => Layer {
+    tier: if at == 0 { :top } else if at == groups.size - 1 { :bottom } else { :middle },
+    threads: swatch.threads().filter(thread => groups[at].has(thread)),
+  })
+}
+
+// Draws the swatch in its layers' colors, with a dot on each repair.
+pub fn marked(swatch: Weave, layers: [Layer], repairs: [Crossing]) -> Html {
+  var drawing = ribbons.draw(swatch, swatch.threads(), thread => color_of(layers, thread))
+  drawing.add(Html.join(repairs.map(dot)))
+  drawing
+}
+
+fn color_of(layers: [Layer], thread: Thread) -> Text {
+  layer =
+    layers.first_where(layer => layer.threads.has(thread)) else panic("every thread is in a layer")
+  layer.tier.dye().color_of(thread)
+}
+
+pub fn dot(crossing: Crossing) -> Html {
+  x = ribbons.middle(crossing.column)
+  y = ribbons.middle(crossing.row)
+  "<circle cx='{x}' cy='{y}' r='3.4' fill='#fff' stroke='#2b2622' stroke-width='1.1'/>\n"
+}
+
+// Lists the threads of each layer, and moves y down to where another heading could go.
+pub fn layer_lists(layers: [Layer], x: Int, edit y: Int) -> Html {
+  var parts = List<Html>()
+  for layer in layers {
+    warps = layer.threads.filter(thread => thread is :warp(_)).map(thread => thread.label())
+    wefts = layer.threads.filter(thread => thread is :weft(_)).map(thread => thread.label())
+    lines = [warps, wefts].filter(labels => not labels.is_empty()).map(labels => labels.join(" "))
+    parts.push("<rect x='{x}' y='{y - 11}' width='12' height='12' fill='{layer.tier.warp}'/>\n")
+    parts.push(listing(x, y, layer.tier.title, lines))
+    y += 25 + 15 * lines.size
+  }
+
+  Html.join(parts)
+}
+
+pub fn repair_list(repairs: [Crossing], x: Int, y: Int, per_line: Int) -> Html {
+  labels = repairs.map(crossing => crossing.label())
+  lines = labels.chunks(per_line).map(line => line.join(" "))
+  """
+    <circle cx='{x + 6}' cy='{y - 5}' r='4.5' fill='#fff' stroke='#2b2622'/>
+    {listing(x, y, "All {repairs.size} repairs", lines)}
+    """
+}
+
+fn listing(x: Int, y: Int, heading: Str, lines: [Text]) -> Html {
+  """
+    <g class='listing' word-spacing='2'>
+    <text x='{x + 18}' y='{y}' font-size='13' font-weight='bold'>{heading}</text>
+    {page.paragraph(x, y + 16, 11, lines.map(line => line[..]))}</g>
+
+    """
+}
+
+pub fn pulled_apart(swatch: Weave, layers: [Layer], area: trays.Area) -> Html {
+  loads = layers.map(layer => trays.Load { threads: layer.threads, dye: layer.tier.dye() })
+  trays.draw(swatch, loads, area)
+}
