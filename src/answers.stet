@@ -15,15 +15,24 @@ table Tier | title: Str     | warp: Str | weft: Str {
 
 fn Tier.dye(self) -> Dye { Dye { warp: @warp, weft: @weft } }
 
-// One layer as a page shows it, with its threads in the order of their labels.
-pub type Layer { tier: Tier, threads: List<Thread> }
+// One layer as a page shows it, with its threads in the order of their labels. One that stands for
+// several layers has a caption that says so.
+pub type Layer { tier: Tier, threads: List<Thread>, caption: Text? }
 
 pub const about_dots = "A dot marks each repair: swap over and under at any one of them, and the swatch holds together. No other crossing will do."
 
+// A page has a color and a tray for this many layers. The last takes any that are left.
+const max_shown = 3
+
 pub fn shown_layers(swatch: Weave, groups: [Group]) -> List<Layer> {
-  List.filled_by(groups.size, at => Layer {
-    tier: if at == 0 { :top } else if at == groups.size - 1 { :bottom } else { :middle },
-    threads: swatch.threads().filter(thread => groups[at].has(thread)),
+  count = min(groups.size, max_shown)
+  List.filled_by(count, at => {
+    held = if at == count - 1 { groups[at..] } else { groups[at..at + 1] }
+    Layer {
+      tier: if at == 0 { :top } else if at == count - 1 { :bottom } else { :middle },
+      threads: swatch.threads().filter(thread => held.any(group => group.has(thread))),
+      caption: if held.size > 1 { "All the rest: layers {at + 1} to {groups.size}" } else { none },
+    }
   })
 }
 
@@ -54,7 +63,7 @@ pub fn layer_lists(layers: [Layer], x: Int, edit y: Int) -> Html {
     wefts = layer.threads.filter(thread => thread is :weft(_)).map(thread => thread.label())
     lines = [warps, wefts].filter(labels => not labels.is_empty()).map(labels => labels.join(" "))
     parts.push("<rect x='{x}' y='{y - 11}' width='12' height='12' fill='{layer.tier.warp}'/>\n")
-    parts.push(listing(x, y, layer.tier.title, lines))
+    parts.push(listing(x, y, layer.caption else layer.tier.title, lines))
     y += 25 + 15 * lines.size
   }
 
@@ -66,8 +75,16 @@ pub fn repair_list(repairs: [Crossing], x: Int, y: Int, per_line: Int) -> Html {
   lines = labels.chunks(per_line).map(line => line.join(" "))
   """
     <circle cx='{x + 6}' cy='{y - 5}' r='4.5' fill='#fff' stroke='#2b2622'/>
-    {listing(x, y, "All {repairs.size} repairs", lines)}
+    {listing(x, y, repairs_heading(repairs.size), lines)}
     """
+}
+
+fn repairs_heading(count: Int) -> Text {
+  match count {
+    0 => "No repairs"
+    1 => "The only repair"
+    else => "All {count} repairs"
+  }
 }
 
 fn listing(x: Int, y: Int, heading: Str, lines: [Text]) -> Html {
@@ -80,6 +97,11 @@ fn listing(x: Int, y: Int, heading: Str, lines: [Text]) -> Html {
 }
 
 pub fn pulled_apart(swatch: Weave, layers: [Layer], area: trays.Area) -> Html {
-  loads = layers.map(layer => trays.Load { threads: layer.threads, dye: layer.tier.dye() })
+  loads = layers.map(layer => trays.Load {
+    threads: layer.threads,
+    dye: layer.tier.dye(),
+    caption: layer.caption,
+  })
+
   trays.draw(swatch, loads, area)
 }

@@ -2,7 +2,9 @@
 // carpet --check FILE [--out FOLDER]
 import cli
 import io
+import system
 import ./answer_key
+import ./check_page
 import ./findings { Findings }
 import ./loom { PuzzleSize }
 import ./puzzle { Lesson, Level, Puzzle }
@@ -78,17 +80,38 @@ fn make_puzzles(lesson: Lesson, folder: Path) -> u8 {
   exit_code
 }
 
-fn check_weave(file: Path) -> u8 {
+// Returns a file's name without its folders or its last extension.
+fn weave_name(file: Path) -> Text {
+  whole = file.name() else panic("a file that was read has a name")
+  name = system.decode_file_name(whole.bytes)
+  stem = name.cut_last('.').0
+  if stem.is_empty() { name } else { stem }
+}
+
+fn save_check_page(name: Str, findings: Findings, folder: Path) -> Path {
+  path: Path = "{folder}/carpet-check-{name}.svg"
+  io.make_folders(folder)
+  io.save(path, check_page.draw(name, findings))
+  path
+}
+
+fn check_weave(file: Path, folder: Path) -> u8 {
   contents = io.read(file) catch e { return io.report(1, "carpet: {e}") }
   swatch = weave_file.read(contents) catch e { return io.report(2, "carpet: {file}: {e}") }
-  for line in report.lines(Findings(swatch)) { Console.print(line) }
+  findings = Findings(swatch)
+  path = save_check_page(weave_name(file), findings, folder) catch e {
+    return io.report(1, "carpet: {e}")
+  }
+
+  for line in report.lines(findings) { Console.print(line) }
+  Console.print(printed_name(path))
   0
 }
 
 fn main() -> u8 {
   options = cli.read<Options>("carpet") catch e { return cli.report(e) }
   folder = options.out?.path() else "."
-  if options.check is some(file) { return check_weave(file.path()) }
+  if options.check is some(file) { return check_weave(file.path(), folder) }
 
   level = options.level else :medium
   lesson = Lesson {

@@ -157,6 +157,7 @@ test "a weave that holds gets just its verdict and its draft" with scenarios {
         threading: 1 2 3 4 1 2
         tie-up: 1+2 2+3 3+4 1+4
         treadling: 1 2 3 4
+        ./carpet-check-twill.svg
 
         """,
     }
@@ -178,6 +179,7 @@ test "a draft that lifts apart gets its layers, its repairs and a plainer draft"
         threading: 1 2 3 4
         tie-up: 1 1+2+3 3 1+3+4
         treadling: 1 2 3 4
+        class/carpet-check-double.v2.svg
 
         """,
     }
@@ -197,6 +199,7 @@ test "a bad file exits with 2, and the message names it and the line at fault" w
     write_file("slip.txt", contents)
     expect run_command("--check slip.txt")
       == CommandResult { exit_code: 2, stderr: "carpet: slip.txt: {message}\n" }
+    expect read_file("carpet-check-slip.svg") is none
   })
 }
 
@@ -215,5 +218,62 @@ test "a check refuses the puzzles' options, even at their defaults" with scenari
     write_file("plain.txt", "x.\n.x\n")
     result = run_command("--check plain.txt {option} {value}")
     expect result.exit_code == 2 and result.stdout == "" and result.stderr.contains(option)
+    expect read_file("carpet-check-plain.svg") is none
+  })
+}
+
+test "a page is named for its file, without folders or last extension" with scenarios {
+  (file, name) = each(
+    ("free", "free"),
+    ("term.2/free", "free"),
+    ("a/b/double.v2.txt", "double.v2"),
+    ("plain.", "plain"),
+    (".plain", ".plain"),
+    (".plain.txt", ".plain"),
+    ("Zoë.txt", "Zoë"),
+  )
+  with_tool(() => {
+    write_file(file, "x.\n.x\n")
+    expect run_command("--check {file}").stdout.ends_with("\n./carpet-check-{name}.svg\n")
+    expect saved("carpet-check-{name}.svg").contains(">{name}</text>")
+  })
+}
+
+const check_command = "--check free.txt --out class"
+const free_page = "class/carpet-check-free.svg"
+
+fn with_free_weave(scene: fn()) {
+  with_tool(() => {
+    write_file("free.txt", "x.xx\nxxx.\n")
+    scene()
+  })
+}
+
+test "if its page can't be saved, a check exits with 1 and prints no report" with scenarios {
+  with_free_weave(() => {
+    write_file(each("class", "{free_page}/inside"), "This is in the way.")
+    result = run_command(check_command)
+    expect result.exit_code == 1 and result.stdout == "" and result.stderr.contains("class")
+  })
+}
+
+test "whatever fails, a report is never printed without its whole page" with scenarios {
+  with_free_weave(() => {
+    var result = CommandResult {}
+    simulate(() => { result = run_command(check_command) })
+
+    page = read_file(free_page)
+    if result.exit_code == 0 or result.stdout != "" { expect page is not none }
+    expect run_command(check_command).exit_code == 0
+    expect page is none or page == saved(free_page)
+  })
+}
+
+test "the page is saved even if nobody reads the report" with scenarios {
+  with_free_weave(() => {
+    run = start_command(check_command)
+    run.close_output()
+    expect run.wait_for_exit(10s) == 141
+    expect read_file(free_page) is not none
   })
 }

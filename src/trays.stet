@@ -1,9 +1,11 @@
 // Draws a weave's layers one above another, each on a tilted tray.
 import markup
+import ./page
 import ./ribbons { Dye }
 import ./weave { Thread, Weave }
 
-pub data Load { threads: List<Thread>, dye: Dye }
+// What lies on one tray. A caption goes below it, where only the last tray has room.
+pub data Load { threads: List<Thread>, dye: Dye, caption: Text? }
 
 // The part of the page that the trays fill.
 pub data Area { x: Int, y: Int, width: Int, height: Int }
@@ -48,12 +50,17 @@ fn Tray.draw(self, swatch: Weave, load: Load) -> Html {
   surface = Tilt { x: F64(@x), y: F64(@y), across: 1.0, down: 1.0, slope: F64(lean) / F64(@depth) }
   cloth = @cloth_tilt(surface, swatch)
   drawing = ribbons.draw(swatch, load.threads, thread => load.dye.color_of(thread))
+  caption: Html = match load.caption {
+    none => ""
+    some(text) => page.paragraph(@x - lean, @y + @depth + 15, 13, [text])
+  }
+
   """
     <g class='layer'>
     <rect transform='{surface.matrix()}' width='{@width}' height='{@depth}' fill='#f6f2ea' fill-opacity='0.85' stroke='#b9b0a3' stroke-width='0.6'/>
     <g class='cloth' transform='{cloth.matrix()}'>
     {drawing}</g>
-    {labels(swatch, load.threads, cloth)}</g>
+    {labels(swatch, load.threads, cloth)}{caption}</g>
 
     """
 }
