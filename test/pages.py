@@ -31,7 +31,7 @@ class Picture:
 
     def __init__(self, figure):
         self.figure = figure
-        # A tray's ribbons are tilted and its labels aren't, so labels are read in the ribbons' grid.
+        # A tray's ribbons are tilted and its labels aren't, so they're read in the ribbons' grid.
         [cloth] = figure.find("g", "cloth") or [figure]
         labels = figure.find("text", "label")
         places = {label.text: cloth.from_page(*label.letters_middle()) for label in labels}
@@ -232,7 +232,8 @@ def is_legend(mark, group):
 def check_lines_fit(page):
     """Each line of text stays on the page, and clear of the other lines and the pictures."""
     paper = Box(*map(float, page.get("viewBox").split()))
-    pictures = [mark.box for kind in ("swatch", "layer") for mark in page.find("g", kind)]
+    surfaces = [surface for tray in page.find("g", "layer") for surface in own(tray, "rect")]
+    pictures = [mark.box for mark in page.find("g", "swatch") + surfaces]
     lines = [mark for mark in page.find("text") if mark.text and mark.get("class") != "label"]
     boxes = [line.letters_box() for line in lines]
     for at, (line, box) in enumerate(zip(lines, boxes)):
@@ -254,7 +255,7 @@ def check_labels(page):
         [surface], [cloth] = own(tray, "rect"), own(tray, "g")
         edges = Box.around(surface.corners())
         ribbons = [Box.around(ribbon.corners()) for ribbon in cloth.find("rect", "ribbon")]
-        for label in own(tray, "text"):
+        for label in tray.find("text", "label"):
             left, top, right, bottom = label.letters_box()
             corners = list(itertools.product([left, right], [top, bottom]))
             assert edges.contains(Box.around([surface.from_page(*at) for at in corners]))
@@ -288,7 +289,8 @@ def check_run(level, size, seed):
         check_puzzle(question, answer, level, size)
 
 
-for level in ["easy", "medium", "hard"]:
-    for size in range(6, 13):
-        check_run(level, size, seed=size)
-check_run("hard", 12, seed=2**64 - 1)
+if __name__ == "__main__":
+    for level in ["easy", "medium", "hard"]:
+        for size in range(6, 13):
+            check_run(level, size, seed=size)
+    check_run("hard", 12, seed=2**64 - 1)

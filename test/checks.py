@@ -1,0 +1,163 @@
+#!/usr/bin/env python3
+"""Gives weaves to --check, and compares each report and page with answers worked out here.
+
+The weaves include the largest, the thinnest, the slowest, and those that fill the page most.
+"""
+import itertools
+import os
+import random
+import resource
+import string
+import subprocess
+
+import layout
+import pages
+from layout import Box, downward
+from pages import Picture, loose_groups, other, own, read_listing, texts
+
+
+def weave(warps, wefts, is_warp_on_top):
+    """Returns the thread on top at each crossing, in the order of their names."""
+    return {
+        (warp, str(row + 1)): warp if is_warp_on_top(column, row) else str(row + 1)
+        for column, warp in enumerate(string.ascii_uppercase[:warps])
+        for row in range(wefts)
+    }
+
+
+def threads_of(top):
+    return [list(dict.fromkeys(names)) for names in zip(*top)]
+
+
+def layers_of(top):
+    """Keeps taking off the smallest group that nothing holds down, and of those the earliest."""
+    warps, wefts = threads_of(top)
+    left, groups, layers = warps + wefts, loose_groups(top), []
+    while left:
+        choices = [[name for name in left if name in group] for group in groups] + [left]
+        layer = min(filter(None, choices), key=lambda names: (len(names), left.index(names[0])))
+        layers.append(layer)
+        left = [name for name in left if name not in layer]
+    return layers
+
+
+def repairs_of(top):
+    return ["".join(at) for at in top if not loose_groups({**top, at: other(at, top[at])})]
+
+
+def numbered(patterns):
+    distinct = list(dict.fromkeys(patterns))
+    return [str(distinct.index(pattern) + 1) for pattern in patterns]
+
+
+def draft_of(top):
+    warps, wefts = threads_of(top)
+    shafts = numbered([tuple(top[warp, weft] == warp for weft in wefts) for warp in warps])
+    lifts = []
+    for weft in wefts:
+        raised = {shaft for warp, shaft in zip(warps, shafts) if top[warp, weft] == warp}
+        lifts.append("+".join(sorted(raised, key=int)) or "-")
+    return [
+        "threading: " + " ".join(shafts),
+        "tie-up: " + " ".join(dict.fromkeys(lifts)),
+        "treadling: " + " ".join(numbered(lifts)),
+    ]
+
+
+def run(name, lines):
+    with open(f"{name}.txt", "w") as file:
+        print(*lines, sep="\n", file=file)
+    command = [os.environ["PROGRAM"], "--check", f"{name}.txt"]
+
+    # This counts processor time, which the other scripts that are running don't add to.
+    before = resource.getrusage(resource.RUSAGE_CHILDREN)
+    output = subprocess.run(command, check=True, capture_output=True, text=True).stdout
+    after = resource.getrusage(resource.RUSAGE_CHILDREN)
+    assert after.ru_utime + after.ru_stime - before.ru_utime - before.ru_stime < 2
+    return output.splitlines()
+
+
+def check_explanation(findings, solved, layers, repairs):
+    """Checks the colors, dots, lists and trays of a weave that lifts apart."""
+    titles = ["Loose layer", "Middle layer"][: len(layers) - 1] + ["Bottom layer"]
+    captions = [[] for _ in titles]
+    if len(layers) > 3:
+        titles[2] = f"All the rest: layers 3 to {len(layers)}"
+        captions[2] = [titles[2]]
+        layers = [*layers[:2], sum(layers[2:], [])]
+
+    *lists, repair_list = downward(findings.find("g", "listing"))
+    trays = [Picture(tray) for tray in downward(findings.find("g", "layer"))]
+    shown = zip(layers, titles, captions, lists, trays, strict=True)
+    for layer, title, caption, listing, tray in shown:
+        heading, names = read_listing(listing)
+        assert heading == title and sorted(names) == sorted(layer) == sorted(tray.threads)
+        assert tray.top.items() <= solved.top.items()
+        assert [text.text for text in own(tray.figure, "text") if not text.get("class")] == caption
+    pages.check_colors(solved, trays, downward(own(findings, "rect")))
+
+    count = len(repairs)
+    heading = {0: "No repairs", 1: "The only repair"}.get(count, f"All {count} repairs")
+    assert read_listing(repair_list) == (heading, repairs)
+    assert [solved.crossing_under(dot) for dot in solved.figure.find("circle")] == repairs
+
+
+def check_page(path, name, verdict, top, layers, repairs):
+    page = layout.read(path)
+    assert Box(*map(float, page.get("viewBox").split())).contains(page.box)
+    pages.check_lines_fit(page)
+    pages.check_labels(page)
+    [heading], [findings] = page.find("g", "name"), page.find("g", "findings")
+    assert "".join(texts(heading)) == name and texts(findings)[0] == verdict
+    for first, second in itertools.combinations(own(findings, "g"), 2):
+        assert not first.box.overlaps(second.box)
+
+    [solved] = map(Picture, findings.find("g", "swatch"))
+    assert solved.top == top
+    if len(layers) > 1:
+        check_explanation(findings, solved, layers, repairs)
+    else:
+        assert own(findings, "g") == [solved.figure] and not page.find("circle")
+
+
+def check(name, top):
+    print(name[:40])
+    warps, wefts = threads_of(top)
+    layers, repairs, details = layers_of(top), [], []
+    if len(layers) > 1:
+        repairs = repairs_of(top)
+        details = [f"layer {at}: {' '.join(layer)}" for at, layer in enumerate(layers, 1)]
+        details.append(f"repairs: {' '.join(repairs) or 'none'}")
+
+    outcome = "lifts apart" if details else "holds together"
+    verdict = f"{len(warps)} warps, {len(wefts)} wefts: {outcome}"
+    path = f"./carpet-check-{name}.svg"
+    grid = ["".join(".x"[top[warp, weft] == warp] for warp in warps) for weft in wefts]
+    for lines in grid, draft_of(top):
+        assert run(name, lines) == [verdict, *details, *draft_of(top), path]
+    check_page(path, name, verdict, top, layers, repairs)
+
+
+def chain(column, row):
+    """A sound weave where lifting passes from each thread to just one more, which is slowest."""
+    return column == row or column > row + 1
+
+
+check("chain", weave(24, 24, chain))
+check("two chains", weave(24, 24, lambda c, r: chain(c, r) if (c < 12) == (r < 12) else c >= 12))
+check("buried chain", weave(24, 24, lambda c, r: chain(c, r) if max(c, r) < 16 else c > r))
+check("48 layers", weave(24, 24, lambda c, r: c > r))
+check("triple", weave(24, 24, lambda c, r: (c + r) // 3 % 2 if c % 3 == r % 3 else c % 3 < r % 3))
+check("@" * 238, weave(24, 24, lambda c, r: (c + r) % 2 if (c < 2) == (r < 22) else c < 2))
+check("@" * 40, weave(24, 2, lambda c, r: c < 3 or (c + r) % 2))
+check("<tall> & 'thin'", weave(2, 24, lambda c, r: r > 1 and (c + r) % 2))
+for bits in range(16):
+    check(f"smallest {bits}", weave(2, 2, lambda c, r: bits >> (2 * c + r) & 1))
+
+# Threads are dealt into levels, and woven at random with the others of their level.
+rng = random.Random(1)
+for side in range(3, 25):
+    count = rng.randint(1, 5)
+    sizes = rng.sample([side, rng.randint(2, side)], 2)
+    across, down = [rng.choices(range(count), k=size) for size in sizes]
+    check(f"random {side}", weave(*sizes, lambda c, r: across[c] < down[r] + rng.randrange(2)))
