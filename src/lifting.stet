@@ -54,7 +54,40 @@ fn lifted_with(weave: Weave, start: Thread) -> Group {
 
 // Returns the threads that would each bring `target` up. They're the ones that come with it when
 // it's pulled from below.
-fn lifters_of(weave: Weave, target: Thread) -> Group { lifted_with(weave.turned_over(), target) }
+fn lifters_of(weave: Weave, target: Thread) -> Group {
+  proved require weave.has_thread(target)
+
+  claim every thread: Thread {
+    if weave.has_thread(thread) { result.has(thread) == brings_up(weave, thread, target) }
+  }
+
+  back = weave.turned_over()
+  pulled = lifted_with(back, target)
+
+  // A group lies on top just when the rest of the threads do once the weave is turned over.
+  prove lies_on_top(weave, rest_of(weave, pulled))
+  prove every group: Group {
+    if lies_on_top(weave, group) and not group.has(target) {
+      every thread in pulled { not group.has(thread) }
+    }
+  } by {
+    prove if lies_on_top(weave, group) { lies_on_top(back, rest_of(weave, group)) }
+  }
+
+  pulled
+}
+
+// Only proofs use this. It isn't a spec function, since those can't tell that a Set has room.
+fn rest_of(weave: Weave, group: Group) -> Group {
+  claim every thread: Thread {
+    result.has(thread) == (weave.has_thread(thread) and not group.has(thread))
+  }
+
+  claim never panics
+  claim terminates
+
+  Set.of(weave.threads().filter(thread => not group.has(thread)))
+}
 
 // A weave is sound if one thread brings up all the others, and each of them brings it up.
 pub fn is_sound(weave: Weave) -> Bool {

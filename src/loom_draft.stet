@@ -39,6 +39,14 @@ data Numbering { numbers: List<Int>, first_uses: List<Position> }
 
 // Numbers the threads' patterns in order of first use.
 fn number_alike(patterns: [List<Bool>]) -> Numbering {
+  proved require patterns.size <= weave.max_size
+
+  claim result.numbers.size == patterns.size
+  claim every first in result.first_uses { first < patterns.size }
+  claim every at, number in result.numbers {
+    0 <= number < result.first_uses.size and patterns[result.first_uses[number]] == patterns[at]
+  }
+
   var numbers = List<Int>(), first_uses = List<Position>()
   for at, pattern in patterns {
     if first_uses.find_where(first => patterns[first] == pattern) is some(number) {
@@ -54,6 +62,10 @@ fn number_alike(patterns: [List<Bool>]) -> Numbering {
 
 // Returns the shafts that are up for one weft, given a warp of each shaft.
 fn raised_shafts(weave: Weave, warps: [Position], row: Position) -> List<Int> {
+  claim every shaft, column in warps {
+    result.has(shaft) == weave.is_warp_on_top(Crossing { column, row })
+  }
+
   var raised = List<Int>()
   for shaft, column in warps {
     if weave.is_warp_on_top(Crossing { column, row }) { raised.push(shaft) }

@@ -96,6 +96,13 @@ fn save_check_page(name: Str, findings: Findings, folder: Path) -> Path {
 }
 
 fn check_weave(file: Path, folder: Path) -> u8 {
+  // Nothing is printed until the page is saved, and the report is of the findings on that page.
+  claim before Console.print(_) { io.save returned _ }
+  claim before report.lines(reported) { save_check_page(findings: reported) returned _ }
+
+  // Nothing is saved, and no folder is made, for a file that's refused.
+  claim before save_check_page(_, _, _) { weave_file.read returned _ }
+
   contents = io.read(file) catch e { return io.report(1, "carpet: {e}") }
   swatch = weave_file.read(contents) catch e { return io.report(2, "carpet: {file}: {e}") }
   findings = Findings(swatch)

@@ -107,6 +107,13 @@ pub fn Weave.flipped(self, crossing: Crossing) -> Weave {
 
 // Returns this weave with over and under swapped at every crossing, as if seen from below.
 pub fn Weave.turned_over(self) -> Weave {
+  claim result.size == @size
+  claim every crossing: Crossing {
+    if @has_crossing(crossing) {
+      result.top(crossing) == @bottom(crossing) and result.bottom(crossing) == @top(crossing)
+    }
+  }
+
   Weave.new(@size, crossing => not @is_warp_on_top(crossing))
 }
 
@@ -127,6 +134,14 @@ pub fn Weave.length_of(self, thread: Thread) -> ThreadCount {
 
 // Follows a thread from its start, and says at each crossing whether it goes over.
 pub fn Weave.overs(self, thread: Thread) -> List<Bool> {
+  claim result.size == @length_of(thread)
+  claim every crossing: Crossing {
+    if @has_crossing(crossing) and thread.passes_through(crossing) {
+      result[if thread is :warp(_) { crossing.row } else { crossing.column }]
+        == (@top(crossing) == thread)
+    }
+  }
+
   List.filled_by(@length_of(thread), at => @top(thread.crossing_at(at)) == thread)
 }
 
