@@ -7,7 +7,11 @@ pub type ThreadCount = Int where 1 <= it <= max_size
 
 pub data SwatchSize { warps: ThreadCount, wefts: ThreadCount }
 
-pub fn square(side: ThreadCount) -> SwatchSize { SwatchSize { warps: side, wefts: side } }
+pub fn square(side: ThreadCount) -> SwatchSize {
+  claim result.warps == side and result.wefts == side
+
+  SwatchSize { warps: side, wefts: side }
+}
 
 pub fn SwatchSize.longer_side(self) -> ThreadCount { max(@warps, @wefts) }
 
