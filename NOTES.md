@@ -43,6 +43,7 @@ Checking a weave
 - A failure prints no report and saves nothing. A file that can't be read exits with 1, and a bad one
   with 2. The message names the file, and the first line at fault, counting blank lines. A file that
   just ends too soon has no such line. A grid's first row sets how long the others have to be.
+- If the `--out` folder was made and the page then can't be saved, the empty folder stays.
 - A number that's repeated, as in `1+1`, counts once.
 - A dot that begins a file's name doesn't start an extension.
 - `--check` with `--level`, `--size` or `--seed` exits with 2, and names that option.
@@ -52,6 +53,7 @@ Both
 - A tray's labels are upright. A weft's number is at its left end, or its right where that's crowded.
 - A file of the same name is replaced, and a missing folder is made. A page's path has one slash after
   the folder, even if `--out` ends with one.
+- A link inside the working folder isn't followed out of it, for `--check` or `--out`. That exits with 1.
 - Nothing is printed until the saving is over, so a closed pipe can't cost a page.
 - A wrong option exits with 2, and a page that can't be saved with 1. If the pages are saved but their
   names can't be printed, it exits with 141 for a closed pipe, and otherwise with 101.

@@ -3,7 +3,8 @@
 Some weaves look sound even though a group of threads could be lifted clean off the rest. This command
 makes a page of three such puzzles for a weaving class. Each is a look-alike pair of swatches, one sound
 and one separable. Students color the loose layer in two of them, and mend the third by changing one
-crossing. The answer key lists every repair, and shows the layers pulled apart.
+crossing. The answer key lists every repair, and shows the layers pulled apart. It also checks weaves
+that students design.
 
     stet build
     tmp/main
@@ -21,6 +22,32 @@ Each run saves two SVG pages and prints their names, here `class/carpet-hard-10x
 `--size` is from 6 to 12. Without `--seed` you get new puzzles, and the page shows the seed that makes
 them again.
 
+## Checking a weave of your own
+    tmp/main --check double.txt --out class
+
+The file gives 2 to 24 warps and 2 to 24 wefts, in either of two forms. A grid has a line for each weft
+from the top, with `x` where the warp is on top and `.` where the weft is:
+
+    x...
+    xxx.
+    ..x.
+    x.xx
+
+A loom draft gives each warp's shaft from the left, the shafts that each treadle raises (`-` for none),
+and each weft's treadle from the top, or several joined by `+`. Shafts and treadles run from 1 to 24.
+The report ends with such a draft, and then the name of a page that shows the weave and its answers:
+
+    4 warps, 4 wefts: lifts apart
+    layer 1: A C 1 3
+    layer 2: B D 2 4
+    repairs: A2 A4 B1 B3 C2 C4 D1 D3
+    threading: 1 2 3 4
+    tie-up: 1 1+2+3 3 1+3+4
+    treadling: 1 2 3 4
+    class/carpet-check-double.svg
+
+A weave that `holds together` has no layers or repairs listed.
+
 ## What's proved
 For any weave, these answers are always found, and are right:
 - It's called sound exactly when no group of threads lies on top at every crossing with the rest.
@@ -28,14 +55,19 @@ For any weave, these answers are always found, and are right:
   apart further. So the top one of several is loose, and the top one of two is the only loose group.
 - The repairs that are found are exactly the crossings where one swap makes it hold, each listed once.
 
+For any weave that's checked:
+- The answers that the report and the page are made from are those above.
+- The draft that's worked out weaves exactly that cloth, crossing for crossing.
+- No report is printed until a page has been saved, and no page is saved for a file that's refused.
+
 For any level, size and seed:
 - The search for puzzles can't go on forever. Unless it stops with an error, it gives two to color and
   then one to mend, all of that level and size.
 - A sheet isn't drawn until the key that was drawn from the same puzzles has been saved.
 - The code that saves the pages prints nothing to standard output, so a closed pipe can't cut it short.
 
-The proofs stop at the puzzles and their answers. None of them looks at the SVG, and none says that a
-page's three puzzles differ.
+The proofs stop at the weaves and their answers. None of them looks at the SVG, a student's file or the
+report's text, and none says that a page's three puzzles differ.
 
 ## What's checked on every run
 The swatches are random, so each pair is checked before it's drawn, and the program stops if one fails.
@@ -49,8 +81,14 @@ It's proved that no puzzle can skip this check, and that in one that passes:
 ## What's only tested
 - That the pages show those weaves and answers. test/pages.py, which needs Python 3.10 or later, solves
   sheets of each level and size from the drawn ribbons alone. By where each mark lands on the page, it
-  checks the directions, and the key's sides, lists, dots, colors and order of layers. It checks
-  that each line of text fits, in Helvetica or Arial. It doesn't render the page.
+  checks the directions, and the key's tasks, sides, lists, dots, colors and order of layers. It checks
+  that each line of text fits, in Helvetica or Arial, and that the labels are upright and apart. It
+  doesn't render the page.
+- That a student's file is read rightly, that a bad one is refused at its first fault, and that the
+  printed draft reads back as the same weave.
+- That a check's report and page give its answers, with tied layers in order and the draft numbered by
+  first use. test/checks.py compares both with its own solver, for about 45 weaves. Those include the
+  fullest page and the slowest weaves known, which have to take under two seconds.
 - That each thread is drawn from end to end, with a sheen, and with shadows where it goes under.
 - That a pair which passes the check is always found, that its layers are as the table above says, and
   that a hard pair's longest floats are alike, for a few pairs of each size. A rare pair's aren't.
