@@ -1,11 +1,11 @@
 # Notes
 
 ## Open questions about the spec
-- **Which spaces in a weave's file are "extra"?** All that don't part one number from the next. So
-  `x . x .` is a row of four, and `1 + 2` is `1+2`. A tab counts as a space, and the byte-order mark
-  that some Windows editors add is ignored. A capital `X` is a stray character.
-- **May a weft use no treadle?** The ticket gives `-` only to the tie-up, so it's refused in the
-  treadling. Such a weft needs a treadle that raises nothing.
+- **What should `--task color` ask of a hard sheet's third pair?** Its swatch has three layers, so both
+  the top one and the top two together are loose, and "color its loose layer" would have two right
+  answers, against rule 5. The swatch may not change (rule 10). So that row goes on to ask for only the
+  top layer, "the smallest group that lifts off", which has one answer, and its key says so. The other
+  ways to keep rule 5 are to refuse `--level hard --task color`, or to leave that row to be mended.
 
 ## Rules that must always hold
 1. In every pair, one swatch holds together and the other lifts apart, and the key says which.
@@ -18,11 +18,15 @@
    report and on the page alike.
 8. The printed draft weaves exactly the cloth that was given, crossing for crossing.
 9. Every seed gives the same puzzles from version to version, so a key fits a sheet printed earlier.
+10. A seed gives the same swatches with either task as with none, in the same order and on the same sides.
+11. Pages made for one task never replace those made for the other, or those made without `--task`.
 
 ## Other rules
 Puzzles
-- A swatch is square. One to color has just two layers, so that "the loose layer" means one thing.
-  Three appear only in a hard swatch to mend, and only a hard sheet warns of more than two.
+- A swatch is square. One that lifts apart has two layers, except that a hard sheet's third has three.
+  Every hard row to mend warns of more than two, and so does that third row if it's to be colored.
+- With `--task`, all three rows set that task. It follows the seed in both files' names, and in the top
+  corner of both pages, as in `seed 3, all to mend`.
 - The two swatches of a pair differ at four crossings, of which one is a repair, and show the same
   amount of warp. Except on an easy sheet, they have the same longest float. In the rare case that no
   such twin is found (hard, size 8, seed 77), the closest is used.
@@ -40,13 +44,19 @@ Checking a weave
   treadle. Both are numbered in order of first use, and a treadle's shafts ascend.
 - Any weave fits one printed page, and can be read. With more than three layers, the third tray and its
   list hold all the rest, and say so.
+- The page lists under "Stray threads" each thread that is a layer by itself, even one in the middle or
+  at the bottom: letters and then numbers, each in order. With none there's no list. The report has none.
 - A failure prints no report and saves nothing. A file that can't be read exits with 1, and a bad one
   with 2. The message names the file, and the first line at fault, counting blank lines. A file that
   just ends too soon has no such line. A grid's first row sets how long the others have to be.
 - If the `--out` folder was made and the page then can't be saved, the empty folder stays.
+- Spaces and tabs that don't part one number from the next are ignored, as in `x . x .` and `1 + 2`. So
+  is a byte-order mark. A capital `X` is refused.
+- `-` is refused in the treadling. A weft that's over every warp needs a treadle that raises nothing.
 - A number that's repeated, as in `1+1`, counts once.
 - A dot that begins a file's name doesn't start an extension.
-- `--check` with `--level`, `--size` or `--seed` exits with 2, and names that option.
+- `--check` with `--level`, `--size`, `--seed` or `--task` exits with 2, and names that option. Of
+  several it names one, which is `--task` if that's among them.
 
 Both
 - Warps are lettered from the left and wefts numbered from the top, so a crossing has a name like C4.
