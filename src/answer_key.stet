@@ -22,9 +22,10 @@ pub fn draw(lesson: Lesson, puzzles: [Puzzle]) -> Text {
 fn row(puzzle: Puzzle) -> Html {
   swatch = puzzle.separable
   layers = answers.shown_layers(swatch, puzzle.layers)
+  target: Str = if puzzle.asks_for_top_layer() { "its top layer" } else { "it" }
   """
     <text x='28' y='36' font-size='17' font-weight='bold'>The {puzzle.separable_side.name} one lifts apart</text>
-    <text x='28' y='53' font-size='13'>The task was to {puzzle.task.name} it</text>
+    <text x='28' y='53' font-size='13'>The task was to {puzzle.task.name} {target}</text>
     {page.figure(swatch, answers.marked(swatch, layers, puzzle.repairs), -6, 60, 240)}
     {lists(layers, puzzle.repairs)}
     {answers.pulled_apart(swatch, layers, stack)}

@@ -24,6 +24,12 @@ test "a row names the task, the side, the loose layer and every repair, and has 
   expect svg.count("class='layer'") == puzzle.layers.size
 }
 
+test "a row of three layers to color says that the top one was asked for" {
+  puzzles = Lesson { level: :hard, size: 6, seed: 1, task: :color }.puzzles()
+  expect row(puzzles[1]).text().contains(">The task was to color it<")
+  expect row(puzzles[2]).text().contains(">The task was to color its top layer<")
+}
+
 test "the longest lists stay inside their row" {
   var rng = random.new(1)
   puzzle = Puzzle(edit rng, :hard, each(Task.all), 12)

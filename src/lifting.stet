@@ -217,6 +217,30 @@ spec fn holds_down(weave: Weave, upper: Group, lower: Group, crossing: Crossing)
     and lower.has(weave.bottom(crossing))
 }
 
+// Whether every loose group has all the threads of `core`.
+pub spec fn is_in_every_loose_group(weave: Weave, core: Group) -> Bool {
+  every group: Group {
+    if is_loose(weave, group) {
+      every thread in core { group.has(thread) }
+    }
+  }
+}
+
+pub proof fn repairable_has_one_top(weave: Weave, stack: [Group], repair: Crossing) {
+  require are_layers(weave, stack), stack.size >= 2
+  require weave.has_crossing(repair), holds_together(weave.flipped(repair))
+
+  claim is_in_every_loose_group(weave, stack[0])
+
+  // A loose group without the thread that's on top at the repair would still be loose after it.
+  top_layer_is_loose(weave, stack)
+  prove every group: Group {
+    if is_loose(weave, group) { group.has(weave.top(repair)) }
+  } by {
+    prove not is_loose(weave.flipped(repair), group)
+  }
+}
+
 // Returns a layer that nothing holds down once `removed` has been lifted off.
 fn top_layer(weave: Weave, removed: Group) -> Group {
   proved require any thread: Thread { weave.has_thread(thread) and not removed.has(thread) }

@@ -27,7 +27,8 @@ pub type Puzzle {
   claim are_look_alikes(@sound, @separable, @repairs)
   claim are_layers(@separable, @layers)
   claim @layers.size >= 2 and is_loose(@separable, @layers[0])
-  claim if @task == :color { lifting.is_only_loose_group(@separable, @layers[0]) }
+  claim lifting.is_in_every_loose_group(@separable, @layers[0])
+  claim if @layers.size == 2 { lifting.is_only_loose_group(@separable, @layers[0]) }
   claim not @repairs.is_empty() and lifting.are_all_repairs(@separable, @repairs)
   claim @repairs.all_distinct(crossing => crossing)
   claim if @level == :hard {
@@ -88,6 +89,7 @@ pub fn Puzzle.new(edit rng: Rng, level: Level, task: Task, size: PuzzleSize) -> 
   claim result.level == level
     and result.task == task
     and result.separable.size == weave.square(size)
+  claim not result.asks_for_top_layer()
 
   separable = loom.separable(edit rng, size, structure_for(level, task))
   sound = loom.sound_twin(edit rng, separable, lifting.repairs(separable))
@@ -112,11 +114,23 @@ fn checked(level: Level, task: Task, sound: Weave, separable: Weave, side: Side)
   }
 
   proof lifting.top_layer_is_loose(separable, layers)
-  if task == :color {
+  proof lifting.repairable_has_one_top(separable, layers, repairs[0])
+  if layers.size == 2 {
     proof lifting.two_layers_part_one_way(separable, layers)
   }
 
   Puzzle { level, task, sound, separable, separable_side: side, layers, repairs }
+}
+
+// Sets a task for a pair that may have been woven for the other one.
+fn Puzzle.with_task(self, task: Task) -> Puzzle { Puzzle { ..self, task } }
+
+// In three layers, the top one is loose and so are the top two together. So a student who colors
+// them is asked for the smallest loose group, which in any puzzle is the top layer.
+pub fn Puzzle.asks_for_top_layer(self) -> Bool {
+  claim if @task == :color and not result { lifting.is_only_loose_group(@separable, @layers[0]) }
+
+  @task == :color and @layers.size > 2
 }
 
 pub fn Puzzle.swatch(self, side: Side) -> read Weave {
@@ -126,23 +140,38 @@ pub fn Puzzle.swatch(self, side: Side) -> read Weave {
   if side == @separable_side { @separable } else { @sound }
 }
 
-// What a teacher chooses. The same choices always give the same puzzles.
-pub data Lesson { level: Level, size: PuzzleSize, seed: u64 }
+// What a teacher chooses. The same choices always give the same puzzles. A task is for all of them.
+pub data Lesson { level: Level, size: PuzzleSize, seed: u64, task: Task? = none }
 
 // Returns the puzzles of one page.
 pub fn Lesson.puzzles(self) -> List<Puzzle> {
-  claim result.map(puzzle => puzzle.task) == [:color, :color, :mend]
+  claim result.map(puzzle => puzzle.task) == match @task {
+    none => [:color, :color, :mend]
+    some(task) => [task, task, task]
+  }
+
   claim every puzzle in result {
     puzzle.level == @level
       and puzzle.sound.size == weave.square(@size)
       and puzzle.separable.size == weave.square(@size)
   }
 
+  claim if @task is none {
+    every puzzle in result { not puzzle.asks_for_top_layer() }
+  }
+
   claim terminates
 
-  var rng = random.new(@seed), puzzles = List<Puzzle>()
+  usual = usual_puzzles(@level, @size, @seed)
+  task = @task else return usual
+  usual.map(puzzle => puzzle.with_task(task))
+}
+
+// The pairs are always woven for these tasks, so that a lesson's own task can't change them.
+fn usual_puzzles(level: Level, size: PuzzleSize, seed: u64) -> List<Puzzle> {
+  var rng = random.new(seed), puzzles = List<Puzzle>()
   for task in [Task.color, Task.color, Task.mend] {
-    puzzles.push(Puzzle(edit rng, @level, task, @size))
+    puzzles.push(Puzzle(edit rng, level, task, size))
   }
 
   puzzles

@@ -69,6 +69,28 @@ test "every level and size makes a page, where hard threads go both over and und
   }
 }
 
+test "a task is set in all three rows, and changes nothing else" {
+  usual = Lesson { level: each(Level.all), size: each(6, 9), seed: 3 }
+  task = each(Task.all)
+  expected = usual.puzzles().map(puzzle => Puzzle { ..puzzle, task })
+  expect Lesson { ..usual, task }.puzzles() == expected
+}
+
+test "every row to color has one right answer, even where two groups are loose" {
+  lesson = Lesson { level: each(Level.all), size: 6, seed: u64(each(0..3)), task: :color }
+  for index, puzzle in lesson.puzzles() {
+    var right_answers = loose_groups(puzzle.separable)
+    expect puzzle.asks_for_top_layer() == (lesson.level == :hard and index == 2)
+    if puzzle.asks_for_top_layer() {
+      expect right_answers.size == 2
+      smallest = right_answers.map(group => group.size).min()
+      right_answers.retain(group => group.size == smallest)
+    }
+
+    expect right_answers == [puzzle.layers[0]]
+  }
+}
+
 test "any seed makes a puzzle" (seed: u64, level: Level, task: Task) {
   var rng = random.new(seed)
   expect Puzzle(edit rng, level, task, 6).separable.size == weave.square(6)

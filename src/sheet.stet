@@ -1,7 +1,7 @@
-// The page that students get. It's drawn from the swatches and the tasks, and not from the answers.
+// The page that students get. It's drawn from the swatches and what's asked, and not the answers.
 import markup
 import ./page
-import ./puzzle { Lesson, Level, Puzzle, Task }
+import ./puzzle { Lesson, Puzzle }
 import ./ribbons
 import ./weave { Weave }
 
@@ -13,34 +13,36 @@ pub fn draw(lesson: Lesson, puzzles: [Puzzle]) -> Text {
     "crossing with the remaining threads, so that it could be lifted clean off. To find it, pick a thread and imagine lifting it.",
     "Which threads lie on it and have to come too? Which lie on those?",
   ]
-  rows = puzzles.map(
-    puzzle => row(lesson.level, puzzle.task, puzzle.swatch(:left), puzzle.swatch(:right))
-  )
-  page.document(lesson, introduction, "Name ________________________", rows)
+  page.document(lesson, introduction, "Name ________________________", puzzles.map(row))
 }
 
-fn row(level: Level, task: Task, left: Weave, right: Weave) -> Html {
-  Html.join([instructions(level, task), choice(left, 190), choice(right, 480)])
+fn row(puzzle: Puzzle) -> Html {
+  left = choice(puzzle.swatch(:left), 190)
+  right = choice(puzzle.swatch(:right), 480)
+  Html.join([instructions(puzzle), left, right])
 }
 
-fn instructions(level: Level, task: Task) -> Html {
-  heading: Str = match task {
+fn instructions(puzzle: Puzzle) -> Html {
+  heading: Str = match puzzle.task {
     :color => "Color it"
     :mend => "Mend it"
   }
 
-  var details: List<Str> = match task {
+  var details: List<Str> = match puzzle.task {
+    :color if puzzle.asks_for_top_layer() => [
+      "Color every thread of its",
+      "top layer only: the smallest",
+      "group that lifts off.",
+    ]
     :color => ["Color every thread of its", "loose layer."]
     :mend => ["Circle one crossing where", "swapping over and under", "would make it all hold."]
   }
 
-  if task == :mend {
-    if level == :hard {
-      details.extend(["Take care: it may have", "more than two layers."])
-    }
-
-    details.extend(["", "Letter ____ Number ____"])
+  if puzzle.asks_for_top_layer() or (puzzle.task == :mend and puzzle.level == :hard) {
+    details.extend(["Take care: it may have", "more than two layers."])
   }
+
+  if puzzle.task == :mend { details.extend(["", "Letter ____ Number ____"]) }
 
   """
     <text x='28' y='36' font-size='17' font-weight='bold'>{heading}</text>
