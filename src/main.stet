@@ -1,4 +1,4 @@
-// carpet [--level LEVEL] [--size N] [--seed N] [--out FOLDER]
+// carpet [--level LEVEL] [--size N] [--seed N] [--task TASK] [--out FOLDER]
 // carpet --check FILE [--out FOLDER]
 import cli
 import io
@@ -7,7 +7,7 @@ import ./answer_key
 import ./check_page
 import ./findings { Findings }
 import ./loom { PuzzleSize }
-import ./puzzle { Lesson, Level, Puzzle }
+import ./puzzle { Lesson, Level, Puzzle, Task }
 import ./report
 import ./sheet
 import ./weave_file
@@ -18,21 +18,26 @@ data Options {
   level: Level?,      // how well the loose layer is hidden (medium by default)
   size: PuzzleSize?,  // threads each way (6, 7 or 8 by default, from easy to hard)
   seed: u64?,         // the same seed gives the same puzzles (random by default)
+  task: Task?,        // the task in all three rows (two to color and one to mend by default)
   check: cli.File?,   // check the grid or the loom draft in this file
   out: cli.File?,     // where to save (this folder by default)
 }
-  where check is none or level is none, "--level can't be used with --check",
+  where check is none or task is none, "--task can't be used with --check",
+    check is none or level is none, "--level can't be used with --check",
     check is none or size is none, "--size can't be used with --check",
     check is none or seed is none, "--seed can't be used with --check"
 
-Options is cli.Cli { level as "-l --level", out as "-o --out FOLDER" }
+Options is cli.Cli {
+  level as "-l --level", task as "--task", out as "-o --out FOLDER"
+}
 
 // A seed that we choose is short enough to copy from a printed page.
 const fresh_seeds = 1_000_000
 
 // The name has all that decides the puzzles, so a run never replaces a page of other puzzles.
 fn file_name(lesson: Lesson, kind: Str) -> Text {
-  "carpet-{lesson.level.name}-{lesson.size}x{lesson.size}-{lesson.seed}-{kind}.svg"
+  ending = if lesson.task is some(task) { "{task.name}-{kind}" } else { kind }
+  "carpet-{lesson.level.name}-{lesson.size}x{lesson.size}-{lesson.seed}-{ending}.svg"
 }
 
 // A sheet isn't even drawn until the key to those very puzzles has been saved.
@@ -125,6 +130,7 @@ fn main() -> u8 {
     level,
     size: options.size else level.default_size,
     seed: options.seed else u64(Random.below(fresh_seeds)),
+    task: options.task,
   }
 
   make_puzzles(lesson, folder)

@@ -148,6 +148,57 @@ test "each run gets a new seed, which makes its page again" with scenarios {
   })
 }
 
+test "a task follows the seed in both files' names" with scenarios {
+  (arguments, stem) = each(
+    ("--seed 3 --task mend", "./carpet-medium-7x7-3-mend"),
+    ("--task color --seed 3", "./carpet-medium-7x7-3-color"),
+    ("--seed 3", "./carpet-medium-7x7-3"),
+    ("--level easy --size 9 --seed 12 --task color --out week1/", "week1/carpet-easy-9x9-12-color"),
+    ("--level hard --size 12 --seed 7 --task mend", "./carpet-hard-12x12-7-mend"),
+  )
+  with_tool(() => {
+    expect run_command(arguments) == CommandResult { stdout: "{stem}-key.svg\n{stem}-sheet.svg\n" }
+  })
+}
+
+test "each task has pages of its own, which set it in every row and in the corner" with scenarios {
+  with_tool(() => {
+    for option in ["", " --task color", " --task mend"] {
+      expect run_command(easy_command + option).exit_code == 0
+    }
+
+    for (name, corner, to_color) in [
+      ("1", "seed 1", 2),
+      ("1-color", "seed 1, all to color", 3),
+      ("1-mend", "seed 1, all to mend", 0),
+    ] {
+      sheet = saved("class/carpet-easy-6x6-{name}-sheet.svg")
+      key = saved("class/carpet-easy-6x6-{name}-key.svg")
+      expect [sheet, key].all(page => page.contains(">easy, 6 × 6, {corner}<"))
+      expect sheet.count("Color it") == to_color and sheet.count("Mend it") == 3 - to_color
+      expect key.count("to color it<") == to_color and key.count("to mend it<") == 3 - to_color
+    }
+  })
+}
+
+test "a wrong task, or one with --check, exits with 2 and saves nothing" with scenarios {
+  arguments = each(
+    "--seed 3 --task paint",
+    "--task Color",
+    "--task=",
+    "--task",
+    "--check plain.txt --task mend",
+    "--check plain.txt --seed 1 --task color",
+  )
+  with_tool(() => {
+    write_file("plain.txt", "x.\n.x\n")
+
+    // A run that got as far as saving would exit with 1, since its folder can't be made.
+    result = run_command("--out taken {arguments}")
+    expect result.exit_code == 2 and result.stdout == "" and result.stderr.contains("--task")
+  })
+}
+
 test "a weave that holds gets just its verdict and its draft" with scenarios {
   with_tool(() => {
     write_file("twill.txt", "xx..xx\n.xx..x\n..xx..\nx..xx.\n")

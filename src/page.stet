@@ -30,7 +30,8 @@ pub fn document(lesson: Lesson, introduction: [Str], corner: Str, rows: [Html]) 
       """)
   }
 
-  details = "{lesson.level.name}, {lesson.size} × {lesson.size}, seed {lesson.seed}"
+  var details = "{lesson.level.name}, {lesson.size} × {lesson.size}, seed {lesson.seed}"
+  if lesson.task is some(task) { details.add(", all to {task.name}") }
   titled(details, corner, body)
 }
 

@@ -11,9 +11,11 @@ import subprocess
 import layout
 from layout import Box, downward, rightward
 
+TOP_LAYER = "Color every thread of its top layer only: the smallest group that lifts off."
 DIRECTIONS = {
-    "Color it": "Color every thread of its loose layer.",
-    "Mend it": "Circle one crossing where swapping over and under would make it all hold.",
+    "Color every thread of its loose layer.": "Color it",
+    TOP_LAYER: "Color it",
+    "Circle one crossing where swapping over and under would make it all hold.": "Mend it",
 }
 
 
@@ -100,7 +102,7 @@ def read_task(question):
     """Returns what the directions tell a student to do, which the heading has to match."""
     _, heading, *lines = texts(question)
     directions = " ".join(lines)
-    [task] = [task for task, sentence in DIRECTIONS.items() if sentence in directions]
+    [task] = [task for sentence, task in DIRECTIONS.items() if sentence in directions]
     assert heading == task and "Check the box under the swatch that lifts apart." in directions
     return task
 
@@ -170,17 +172,24 @@ def read_listing(listing):
     return heading, " ".join(lines).split()
 
 
-def check_puzzle(question, answer, level, size):
+def check_puzzle(question, answer, level, size, layer_count):
     pair = read_pair(question)
     check_pair(pair, level, size)
     [(side, swatch)] = [(side, each) for side, each in pair.items() if loose_groups(each.top)]
     task = read_task(question)
-    assert texts(answer)[1:] == [f"The {side} one lifts apart", f"The task was to {task.lower()}"]
+    directions = " ".join(texts(question))
+    asks_for_top = TOP_LAYER in directions
+    assert asks_for_top == ((task, layer_count) == ("Color it", 3))
+    asked = "color its top layer" if asks_for_top else task.lower()
+    assert texts(answer)[1:] == [f"The {side} one lifts apart", f"The task was to {asked}"]
 
-    warns = "it may have more than two layers" in " ".join(texts(question))
-    assert warns == ((level, task) == ("hard", "Mend it"))
+    warns = "it may have more than two layers" in directions
+    assert warns == (asks_for_top or (level, task) == ("hard", "Mend it"))
     if task == "Color it":
-        assert len(loose_groups(swatch.top)) == 1, "there's more than one right answer"
+        right = loose_groups(swatch.top)
+        if asks_for_top:
+            right = [group for group in right if len(group) == min(map(len, right))]
+        assert len(right) == 1, "there's more than one right answer"
 
     [solved] = map(Picture, answer.find("g", "swatch"))
     assert solved.top == swatch.top
@@ -191,7 +200,7 @@ def check_puzzle(question, answer, level, size):
     check_colors(solved, layers, downward(own(answer, "rect")))
 
     # What README.md says is loose at each level.
-    assert len(layers) == (3 if (level, task) == ("hard", "Mend it") else 2)
+    assert len(layers) == layer_count
     shapes = [(len(layer.columns), len(layer.rows)) for layer in layers]
     match level:
         case "easy":
@@ -270,27 +279,40 @@ def check_gradients(page):
     assert sorted(used) == sorted(defined)
 
 
-def check_run(level, size, seed):
+def check_run(level, size, seed, task=None):
+    """Checks a sheet and its key, and returns the weaves of each pair from left to right."""
     command = [os.environ["PROGRAM"], "--level", level, "--size", str(size), "--seed", str(seed)]
+    command += ["--task", task] if task else []
     print(*command[1:])
     names = subprocess.run(command, check=True, capture_output=True, text=True).stdout.split()
     key, sheet = map(layout.read, names)
     assert "Answer key" in texts(key) and "Answer key" not in texts(sheet)
     assert any("The loose layer is red." in line for line in texts(key))
+    corner = f"{level}, {size} × {size}, seed {seed}" + (f", all to {task}" if task else "")
     for page in key, sheet:
         check_gradients(page)
         check_lines_fit(page)
         check_labels(page)
-        assert f"{level}, {size} × {size}, seed {seed}" in texts(page)
+        assert corner in texts(page)
 
     questions = read_rows(sheet)
-    assert list(map(read_task, questions)) == ["Color it", "Color it", "Mend it"]
-    for question, answer in zip(questions, read_rows(key), strict=True):
-        check_puzzle(question, answer, level, size)
+    headings = [f"{task.title()} it"] * 3 if task else ["Color it", "Color it", "Mend it"]
+    assert list(map(read_task, questions)) == headings
+    layer_counts = [2, 2, 3 if level == "hard" else 2]
+    for question, answer, count in zip(questions, read_rows(key), layer_counts, strict=True):
+        check_puzzle(question, answer, level, size, count)
+    return [[each.top for each in read_pair(question).values()] for question in questions]
+
+
+def check_tasks(level, size, seed):
+    usual = check_run(level, size, seed)
+    for task in "color", "mend":
+        assert check_run(level, size, seed, task) == usual, "a task changed the swatches"
 
 
 if __name__ == "__main__":
     for level in ["easy", "medium", "hard"]:
         for size in range(6, 13):
-            check_run(level, size, seed=size)
-    check_run("hard", 12, seed=2**64 - 1)
+            check_tasks(level, size, seed=size)
+    check_tasks("hard", 12, seed=2**64 - 1)
+    check_tasks("medium", 12, seed=2**64 - 1)  # This has the longest line in the corner.
