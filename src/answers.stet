@@ -59,15 +59,21 @@ pub fn dot(crossing: Crossing) -> Html {
 pub fn layer_lists(layers: [Layer], x: Int, edit y: Int) -> Html {
   var parts = List<Html>()
   for layer in layers {
-    warps = layer.threads.filter(thread => thread is :warp(_)).map(thread => thread.label())
-    wefts = layer.threads.filter(thread => thread is :weft(_)).map(thread => thread.label())
-    lines = [warps, wefts].filter(labels => not labels.is_empty()).map(labels => labels.join(" "))
     parts.push("<rect x='{x}' y='{y - 11}' width='12' height='12' fill='{layer.tier.warp}'/>\n")
-    parts.push(listing(x, y, layer.caption else layer.tier.title, lines))
-    y += 25 + 15 * lines.size
+    parts.push(thread_list(layer.caption else layer.tier.title, layer.threads, x, edit y))
   }
 
   Html.join(parts)
+}
+
+// Gives the warps one line and the wefts another, and moves y down past them.
+pub fn thread_list(heading: Str, threads: [Thread], x: Int, edit y: Int) -> Html {
+  warps = threads.filter(thread => thread is :warp(_)).map(thread => thread.label())
+  wefts = threads.filter(thread => thread is :weft(_)).map(thread => thread.label())
+  lines = [warps, wefts].filter(labels => not labels.is_empty()).map(labels => labels.join(" "))
+  list = listing(x, y, heading, lines)
+  y += 25 + 15 * lines.size
+  list
 }
 
 pub fn repair_list(repairs: [Crossing], x: Int, y: Int, per_line: Int) -> Html {

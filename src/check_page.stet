@@ -7,7 +7,7 @@ import ./findings { Findings, Separation }
 import ./page
 import ./ribbons
 import ./trays
-import ./weave { Weave }
+import ./weave { Thread, Weave }
 
 const name_y = 106
 
@@ -29,7 +29,7 @@ pub fn draw(name: Str, findings: Findings) -> Text {
   verdict_y = name_y + 12 + 15 * name_lines.size
   explanation = match findings.separation {
     none => holding(findings.weave)
-    some(parts) => lifting_apart(findings.weave, parts)
+    some(parts) => lifting_apart(findings.weave, parts, findings.stray_threads())
   }
 
   body: Html = """
@@ -62,7 +62,7 @@ fn holding(swatch: Weave) -> Html {
     """
 }
 
-fn lifting_apart(swatch: Weave, parts: Separation) -> Html {
+fn lifting_apart(swatch: Weave, parts: Separation, strays: [Thread]) -> Html {
   layers = answers.shown_layers(swatch, parts.layers)
   introduction: [Str] = [
     "Beside the weave are its layers, pulled away from each other. The loose layer is red.",
@@ -73,11 +73,18 @@ fn lifting_apart(swatch: Weave, parts: Separation) -> Html {
     },
   ]
   var lists_y = pictures_y + marked_side + 26
+  var lists = answers.layer_lists(layers, 0, edit lists_y)
+  if not strays.is_empty() {
+    lists.add(answers.thread_list("Stray threads", strays, 0, edit lists_y))
+  }
+
+  // The strays may push the repairs down. There's room, since a weave with strays has fewer
+  // repairs.
   """
     {page.paragraph(0, 22, 13, introduction)}
     {page.figure(swatch, answers.marked(swatch, layers, parts.repairs), 0, pictures_y, marked_side)}
-    {answers.layer_lists(layers, 0, edit lists_y)}
-    {answers.repair_list(parts.repairs, 0, repairs_y, repairs_per_line)}
+    {lists}
+    {answers.repair_list(parts.repairs, 0, max(repairs_y, lists_y), repairs_per_line)}
     {answers.pulled_apart(swatch, layers, stack)}
     """
 }

@@ -25,6 +25,22 @@ test "the heading suits the number of repairs" {
   expect page_of("|-| ||- |-|").contains(">All 3 repairs<")
 }
 
+test "the strays are the threads that are layers by themselves, with the letters first" {
+  (rows, expected) = each(
+    ("|-|| |||-", "A C"),               // Two on top.
+    ("|-|| -||| ---| --|- ----", "5"),  // A weft.
+    ("|-- -|-", "C"),                   // One at the bottom.
+    ("|-||| -|||| ---|- ----|", "C"),   // One between two cloths.
+    ("-| --", "A B 1 2"),               // These lie in the order 2, B, 1, A.
+  )
+  expect Findings(draft(rows)).stray_threads().map(thread => thread.label()).join(" ") == expected
+  expect page_of(rows).count(">Stray threads<") == 1
+}
+
+test "with no strays there's no list of them, whether or not the weave holds" {
+  expect not page_of(each("|- -|", "|--- |||- --|- |-||")).contains("Stray")
+}
+
 test "a name is escaped, and a long one is wrapped" {
   expect draw("<a> & b", Findings(draft("|- -|"))).contains(">&lt;a&gt; &amp; b<")
   expect wrapped("abcdefg", 3) == ["abc", "def", "g"]

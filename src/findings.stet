@@ -1,7 +1,7 @@
 // What a check finds out about a weave. Only this module can make it, so its claims hold for the
 // report and the page alike.
 import ./lifting { Group }
-import ./weave { Crossing, Weave }
+import ./weave { Crossing, Thread, Weave }
 
 pub data Separation { layers: List<Group>, repairs: List<Crossing> }
 
@@ -21,6 +21,13 @@ pub fn Findings.new(weave: Weave) -> Findings {
   if lifting.is_sound(weave) { return Findings { weave, separation: none } }
   separation = Separation { layers: lifting.layers(weave), repairs: lifting.repairs(weave) }
   Findings { weave, separation }
+}
+
+// Returns each thread that is a layer by itself, in the order of their labels.
+pub fn Findings.stray_threads(self) -> List<Thread> {
+  parts = @separation else return []
+  @weave.threads()
+    .filter(thread => parts.layers.any(layer => layer.size == 1 and layer.has(thread)))
 }
 
 pub fn Findings.verdict(self) -> Text {

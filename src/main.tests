@@ -237,6 +237,31 @@ test "a draft that lifts apart gets its layers, its repairs and a plainer draft"
   })
 }
 
+test "a check's page lists the stray threads, and its report doesn't" with scenarios {
+  with_tool(() => {
+    write_file("strays.txt", "xx..xxx.xx..\n.xx.xxx..xx.\n.xxxx.xx.xxx\nxx.xx.xxxx.x\n".repeat(2))
+    expect run_command("--check strays.txt") == CommandResult {
+      stdout: """
+        12 warps, 8 wefts: lifts apart
+        layer 1: B
+        layer 2: E
+        layer 3: G
+        layer 4: J
+        layer 5: A C D F H I K L 1 2 3 4 5 6 7 8
+        repairs: none
+        threading: 1 2 3 4 2 5 2 4 1 2 3 4
+        tie-up: 1+2+5 2+3+5 2+3+4 1+2+4
+        treadling: 1 2 3 4 1 2 3 4
+        ./carpet-check-strays.svg
+
+        """,
+    }
+
+    after_heading = saved("carpet-check-strays.svg").cut_text(">Stray threads</text>\n").1
+    expect after_heading is some(rest) and rest.lines()[0].ends_with(">B E G J</text>")
+  })
+}
+
 test "a bad file exits with 2, and the message names it and the line at fault" with scenarios {
   (contents, message) = each(
     ("x.x.\n\n.x.x\nx.x\n", "line 4: this row isn't as long as the first"),

@@ -79,6 +79,12 @@ def run(name, lines):
 
 def check_explanation(findings, solved, layers, repairs):
     """Checks the colors, dots, lists and trays of a weave that lifts apart."""
+    *lists, repair_list = downward(findings.find("g", "listing"))
+    warps, wefts = threads_of(solved.top)
+    strays = [name for name in sorted(warps) + sorted(wefts, key=int) if [name] in layers]
+    if strays:
+        assert read_listing(lists.pop()) == ("Stray threads", strays)
+
     titles = ["Loose layer", "Middle layer"][: len(layers) - 1] + ["Bottom layer"]
     captions = [[] for _ in titles]
     if len(layers) > 3:
@@ -86,7 +92,6 @@ def check_explanation(findings, solved, layers, repairs):
         captions[2] = [titles[2]]
         layers = [*layers[:2], sum(layers[2:], [])]
 
-    *lists, repair_list = downward(findings.find("g", "listing"))
     trays = [Picture(tray) for tray in downward(findings.find("g", "layer"))]
     shown = zip(layers, titles, captions, lists, trays, strict=True)
     for layer, title, caption, listing, tray in shown:
@@ -143,6 +148,15 @@ def chain(column, row):
     return column == row or column > row + 1
 
 
+def stacked(across, down):
+    """Takes the level of each warp and weft, as digits, and makes each level a plain weave."""
+
+    def is_warp_on_top(column, row):
+        return (column + row) % 2 if across[column] == down[row] else across[column] < down[row]
+
+    return weave(len(across), len(down), is_warp_on_top)
+
+
 check("chain", weave(24, 24, chain))
 check("two chains", weave(24, 24, lambda c, r: chain(c, r) if (c < 12) == (r < 12) else c >= 12))
 check("buried chain", weave(24, 24, lambda c, r: chain(c, r) if max(c, r) < 16 else c > r))
@@ -151,6 +165,12 @@ check("triple", weave(24, 24, lambda c, r: (c + r) // 3 % 2 if c % 3 == r % 3 el
 check("@" * 238, weave(24, 24, lambda c, r: (c + r) % 2 if (c < 2) == (r < 22) else c < 2))
 check("@" * 40, weave(24, 2, lambda c, r: c < 3 or (c + r) % 2))
 check("<tall> & 'thin'", weave(2, 24, lambda c, r: r > 1 and (c + r) % 2))
+
+# These leave the least room for the strays: with the most repairs, and with the longest lists above.
+check("1" + "@" * 237, stacked("001" + "2" * 21, "0" * 22 + "22"))
+check("2" + "@" * 237, stacked("001" + "3" * 21, "0" * 21 + "233"))
+check("3" + "@" * 237, stacked("00112" + "4" * 19, "0" * 19 + "11344"))
+
 for bits in range(16):
     check(f"smallest {bits}", weave(2, 2, lambda c, r: bits >> (2 * c + r) & 1))
 
