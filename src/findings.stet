@@ -25,6 +25,15 @@ pub fn Findings.new(weave: Weave) -> Findings {
 
 // Returns each thread that is a layer by itself, in the order of their labels.
 pub fn Findings.stray_threads(self) -> List<Thread> {
+  claim every thread: Thread {
+    result.has(thread) == (@separation is some(parts) and parts.layers.has(Set.of([thread])))
+  }
+
+  // A thread that can be lifted off alone is never missed, however many others there are.
+  claim every thread: Thread {
+    if lifting.is_loose(@weave, Set.of([thread])) { result.has(thread) }
+  }
+
   parts = @separation else return []
   @weave.threads()
     .filter(thread => parts.layers.any(layer => layer.size == 1 and layer.has(thread)))

@@ -40,6 +40,14 @@ fn file_name(lesson: Lesson, kind: Str) -> Text {
   "carpet-{lesson.level.name}-{lesson.size}x{lesson.size}-{lesson.seed}-{ending}.svg"
 }
 
+// Pages for one task never replace those for the other, or those for none.
+pub proof fn tasks_share_no_name(one: Lesson, other: Lesson, kind: Str, other_kind: Str) {
+  require one.task != other.task
+  require kind is "key" | "sheet", other_kind is "key" | "sheet"
+
+  claim file_name(one, kind) != file_name(other, other_kind)
+}
+
 // A sheet isn't even drawn until the key to those very puzzles has been saved.
 claim before sheet.draw(_, asked) {
   any answer_key.draw(_, answered) returned key {

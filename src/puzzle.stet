@@ -167,6 +167,19 @@ pub fn Lesson.puzzles(self) -> List<Puzzle> {
   usual.map(puzzle => puzzle.with_task(task))
 }
 
+pub proof fn task_changes_no_swatch(lesson: Lesson) {
+  claim are_same_pairs(lesson.puzzles(), Lesson { ..lesson, task: none }.puzzles())
+}
+
+// Whether two pages have the same swatches, in the same order and on the same sides.
+spec fn are_same_pairs(these: [Puzzle], those: [Puzzle]) -> Bool {
+  these.size == those.size and every at in 0..these.size {
+    identical(these[at].sound, those[at].sound)
+      and identical(these[at].separable, those[at].separable)
+      and these[at].separable_side == those[at].separable_side
+  }
+}
+
 // The pairs are always woven for these tasks, so that a lesson's own task can't change them.
 fn usual_puzzles(level: Level, size: PuzzleSize, seed: u64) -> List<Puzzle> {
   var rng = random.new(seed), puzzles = List<Puzzle>()
