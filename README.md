@@ -17,10 +17,21 @@ Each run saves two SVG pages and prints their names, here `class/carpet-hard-10x
 |-|-|-|
 | `easy` | 6 × 6 | One thread, which never goes under |
 | `medium` (the default) | 7 × 7 | Two warps and two wefts, woven only with each other |
-| `hard` | 8 × 8 | One of two interleaved cloths, or one of three in the swatch to mend |
+| `hard` | 8 × 8 | One of two interleaved cloths, or one of three in the third pair |
 
 `--size` is from 6 to 12. Without `--seed` you get new puzzles, and the page shows the seed that makes
 them again.
+
+## One task for a whole sheet
+    tmp/main --seed 3 --task color
+    tmp/main --seed 3 --task mend
+
+All three rows then set that task. The swatches are the same as without `--task`, so a class can mend
+those that it colored the week before. The task is in the top corner of both pages, and in their names,
+as in `carpet-medium-7x7-3-mend-sheet.svg`.
+
+A hard sheet's third swatch has three layers, so the top two together are loose too. With `--task color`
+that row asks for only the top layer, the smallest group that lifts off, so that it has one right answer.
 
 ## Checking a weave of your own
     tmp/main --check double.txt --out class
@@ -46,7 +57,8 @@ The report ends with such a draft, and then the name of a page that shows the we
     treadling: 1 2 3 4
     class/carpet-check-double.svg
 
-A weave that `holds together` has no layers or repairs listed.
+A weave that `holds together` has no layers or repairs listed. The page also lists any stray threads,
+which are layers by themselves.
 
 ## What's proved
 For any weave, these answers are always found, and are right:
@@ -57,12 +69,16 @@ For any weave, these answers are always found, and are right:
 
 For any weave that's checked:
 - The answers that the report and the page are made from are those above.
+- The stray threads that are found are exactly the layers of one thread. They include every thread that
+  can be lifted off alone.
 - The draft that's worked out weaves exactly that cloth, crossing for crossing.
 - No report is printed until a page has been saved, and no page is saved for a file that's refused.
 
 For any level, size and seed:
-- The search for puzzles can't go on forever. Unless it stops with an error, it gives two to color and
-  then one to mend, all of that level and size.
+- The search for puzzles can't go on forever. Unless it stops with an error, it gives three of that
+  level and size: two to color and then one to mend, or all with the task that was chosen.
+- The pairs are the same with either task as with none, in the same order and on the same sides.
+- A page for one task never has the name of a page for the other, or of one made without a task.
 - A sheet isn't drawn until the key that was drawn from the same puzzles has been saved.
 - The code that saves the pages prints nothing to standard output, so a closed pipe can't cut it short.
 
@@ -75,24 +91,25 @@ It's proved that no puzzle can skip this check, and that in one that passes:
 - One swatch holds and the other doesn't, and there's at least one repair.
 - The two are of one size, and differ at just four crossings. One of those is a repair, and each swatch
   has the warp on top at two of them.
-- A swatch to color has just one loose group.
+- A swatch to color has just one loose group, unless it's marked to ask for the top layer, which only
+  happens with `--task`. The top layer is part of every loose group, so it's the one smallest.
 - If it's hard, each thread of both swatches goes both over and under.
 
 ## What's only tested
 - That the pages show those weaves and answers. test/pages.py, which needs Python 3.10 or later, solves
-  sheets of each level and size from the drawn ribbons alone. By where each mark lands on the page, it
-  checks the directions, and the key's tasks, sides, lists, dots, colors and order of layers. It checks
-  that each line of text fits, in Helvetica or Arial, and that the labels are upright and apart. It
-  doesn't render the page.
+  sheets of each level, size and task from the drawn ribbons alone. By where each mark lands on the
+  page, it checks the top corner, that the directions leave one way to color, and the key's tasks, sides,
+  lists, dots, colors and order of layers. It checks that each line of text fits, in Helvetica or Arial,
+  and that the labels are upright and apart. It doesn't render the page.
 - That a student's file is read rightly, that a bad one is refused at its first fault, and that the
   printed draft reads back as the same weave.
-- That a check's report and page give its answers, with tied layers in order and the draft numbered by
-  first use. test/checks.py compares both with its own solver, for about 45 weaves. Those include the
-  fullest page and the slowest weaves known, which have to take under two seconds.
+- That a check's report and page give its answers, with tied layers and strays in order and the draft
+  numbered by first use. test/checks.py compares both with its own solver, for about 50 weaves. Those
+  include the fullest pages and the slowest weaves known, which have to take under two seconds.
 - That each thread is drawn from end to end, with a sheen, and with shadows where it goes under.
 - That a pair which passes the check is always found, that its layers are as the table above says, and
   that a hard pair's longest floats are alike, for a few pairs of each size. A rare pair's aren't.
 - That a seed's puzzles don't change unnoticed, for a seed at each level's default size, at size 6, and
   on a hard sheet at size 12.
-- The options, the file names and the exit codes, and that a crash or a failing disk never leaves half
+- The options, the wording of the file names and the exit codes, and that a crash or a failing disk never leaves half
   a page, or a sheet without its key.
