@@ -61,39 +61,44 @@ A weave that `holds together` has no layers or repairs listed. The page also lis
 which are layers by themselves.
 
 ## What's proved
-For any weave, these answers are always found, and are right:
-- It's called sound exactly when no group of threads lies on top at every crossing with the rest.
-- Its layers hold each thread once, no layer is held down by a lower one, and none could be pulled
-  apart further. So the top one of several is loose, and the top one of two is the only loose group.
-- The repairs that are found are exactly the crossings where one swap makes it hold, each listed once.
+The proofs cover what the program works out, and the order in which it saves and prints. Reading the
+options or a student's file, drawing the pages and wording the report are only tested.
+
+A group of threads is loose if it lies on top at every crossing with the rest. For any weave, these
+answers are always found, and are right:
+- It holds together exactly when no group is loose.
+- Each thread is in one layer, no layer is held down by a lower one, and none could be pulled apart
+  further. So the top one of several is loose, and the top one of two is the only loose group.
+- The repairs are exactly the crossings where one swap makes it hold, each given once.
 
 For any weave that's checked:
-- The answers that the report and the page are made from are those above.
-- The stray threads that are found are exactly the layers of one thread. They include every thread that
-  can be lifted off alone.
+- The report and the page are made from those answers.
+- The stray threads are exactly the layers of one thread. They include every thread that can be lifted
+  off alone.
 - The draft that's worked out weaves exactly that cloth, crossing for crossing.
 - No report is printed until a page has been saved, and no page is saved for a file that's refused.
 
 For any level, size and seed:
-- The search for puzzles can't go on forever. Unless it stops with an error, it gives three of that
-  level and size: two to color and then one to mend, or all with the task that was chosen.
+- The search for puzzles ends, either with an error or with three puzzles of that size: two to color
+  and then one to mend, or all with the task that was chosen. That their loose layers fit the level, as
+  in the table above, is only tested.
 - The pairs are the same with either task as with none, in the same order and on the same sides.
-- A page for one task never has the name of a page for the other, or of one made without a task.
-- A sheet isn't drawn until the key that was drawn from the same puzzles has been saved.
-- The code that saves the pages prints nothing to standard output, so a closed pipe can't cut it short.
+- The file names that are worked out for one task differ from those for the other, and from those for
+  none. That the pages are saved under those names, and so don't replace each other, is only tested.
+- A sheet is drawn only after the key to the same puzzles has been saved.
+- Nothing goes to standard output while those two are being saved, so a closed pipe can't cost a page.
 
-The proofs stop at the weaves and their answers. None of them looks at the SVG, a student's file or the
-report's text, and none says that a page's three puzzles differ.
+A sheet's three puzzles aren't proved to differ, and on a rare sheet two have the same swatch.
 
 ## What's checked on every run
 The swatches are random, so each pair is checked before it's drawn, and the program stops if one fails.
-It's proved that no puzzle can skip this check, and that in one that passes:
+It's proved that no pair can skip this check, and that in one that passes:
 - One swatch holds and the other doesn't, and there's at least one repair.
-- The two are of one size, and differ at just four crossings. One of those is a repair, and each swatch
-  has the warp on top at two of them.
-- A swatch to color has just one loose group, unless it's marked to ask for the top layer, which only
-  happens with `--task`. The top layer is part of every loose group, so it's the one smallest.
-- If it's hard, each thread of both swatches goes both over and under.
+- The two are of one size, show the same amount of warp, and differ at just four crossings, of which one
+  is a repair.
+- A row to color has one right answer. Either its swatch has just one loose group, or the row is to ask
+  for the top layer, which is part of every loose group. The second happens only with `--task color`.
+- On a hard sheet, each thread of both swatches goes both over and under.
 
 ## What's only tested
 - That the pages show those weaves and answers. test/pages.py, which needs Python 3.10 or later, solves
