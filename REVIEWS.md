@@ -42,3 +42,39 @@ These follow the rules as they're written, but could hurt a user.
 The gaps that the owner has already settled are as NOTES.md gives them. Hard, size 6, seed 16804 repeats
 a swatch, and in hard, size 8, seed 77 a sound swatch has the longer float. In the third row of a hard
 sheet at size 12, the swatch with more identical threads was the one that lifts apart on 375 of 400 sheets.
+
+## 2027-01-09, a second look, at 65c2694
+No new bug. The code is as it was for the review above, so that one's bug and four points still stand.
+
+### What was tried
+- 255,000 seeds, levels and sizes, mostly the small and default sizes, through a scratch caller of
+  `Lesson.puzzles`. No search gave up. A separate solver agreed on each verdict, the layers' sizes and the
+  number of repairs, and every loose layer fit its level.
+- 12,000 grids and drafts with up to three typing slips, against a separate reader. The 9,755 bad ones
+  were refused at the right line, if any, with nothing saved. The rest gave a draft of the right cloth.
+- 1,635 weaves built from known layers, of every size from 2 × 2 to 24 × 24, and 336 sheets and keys with
+  20-digit seeds. The weaves' layers were reported rightly. As Chromium measures the pages, no text
+  overlaps other text or leaves the page. A hard sheet at size 12 can be read in gray.
+- A search through 1,100 weaves for a slow one. The slowest took 0.17 seconds of processor time.
+- 900 runs sent a signal at a random moment, a limit on file size, and a folder, link or pipe at a page's
+  own name. None left half a page or a sheet without its key, or harmed the file that was checked.
+- About 30 names with markup, control characters or other scripts, other line endings, UTF-16, paths with
+  `.` and `..`, and odd or repeated options. Every page that was saved is well-formed XML.
+
+### For the owner to decide
+These follow the rules as they're written, but could hurt a user.
+1. **A tie-up without its plus signs can get the wrong verdict.** With `threading: 1 2 3 4`,
+   `tie-up: 13 24` and `treadling: 1 2 1 2`, a student means a plain weave, which holds. It's read as
+   shafts 13 and 24, which have no warps, so the report says `lifts apart`, with eight layers. It exits
+   with 0, and its draft has `tie-up: -`, but nothing says that those shafts were empty.
+2. **Two grids in one file are judged as one.** README.md's 4 × 4 grid lifts apart. Follow it with a blank
+   line and a second weave, `x.x.` and `.x.x`, and the report says `4 warps, 6 wefts: holds together`.
+3. **A second `--check` drops the first.** `--check one.txt --check two.txt` checks only two.txt, and exits
+   with 0. Only the page's path, on the last line, shows which file the verdict is about.
+4. **A wrong file is read in full before it's refused.** 300 MB of random bytes, standing in for a video,
+   took 3 seconds and 900 MB of memory to be refused at line 1. `--check /dev/zero` ran until it was killed.
+
+Of the settled gaps, two are rare. One of 30,000 hard sheets at size 6 repeats a swatch (seed 511060), and
+8 of 60,000 hard pairs at size 8 differ in their longest float. The other two are common. A quarter of
+all sheets have the three answers on one side. At the default hard size, the swatch with more identical
+threads lifts apart in 67% of pairs and holds in 13%, and the rest are ties.
