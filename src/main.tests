@@ -270,6 +270,10 @@ test "a bad file exits with 2, and the message names it and the line at fault" w
       "line 3: this uses a treadle that the tie-up lacks",
     ),
     ("x.x.\n", "a weave has 2 to 24 wefts"),
+    (
+      "x...\nxxx.\n..x.\nx.xx\n\nx.x.\n.x.x\n",
+      "line 6: a file holds one grid, with no blank lines inside it",
+    ),
   )
   with_tool(() => {
     write_file("slip.txt", contents)
