@@ -57,6 +57,12 @@ fn thread_count(count: Int) -> ThreadCount? {
 }
 
 fn read_grid(lines: [Line]) -> Weave {
+  // The weave is one block of the file: each line from its first row to its last is a weft.
+  claim if succeeds {
+    result.size.wefts == lines.size
+      and lines[lines.size - 1].number == lines[0].number + result.size.wefts - 1
+  }
+
   var rows = List<Text>()
   for line in lines {
     row = line.text.words().list().join("")

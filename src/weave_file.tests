@@ -42,6 +42,30 @@ test "a bad grid is refused at its first fault" {
   expect refusal(each("", "\n \n", "x.\n")) == "weft_count"
 }
 
+table GridLine | text: Str {
+  left_up      | "x."
+  right_up     | ".x"
+  empty        | ""
+  spaces       | " \t"
+}
+
+type GridLines = List<GridLine> where it.size <= 24
+
+test "a grid is one unbroken run of rows, and any row after that is at fault" (typed: GridLines) {
+  contents = typed.map(line => line.text).join(each("\n", "\r\n"))
+  start = typed.find_where(line => line is :left_up | :right_up) else typed.size
+  size = typed[start..].find_where(line => line is :empty | :spaces) else typed.size - start
+  end = start + size
+  if typed[end..].find_where(line => line is :left_up | :right_up) is some(gap) {
+    expect refusal(contents) == "{end + gap + 1} second_grid"
+  } else if size < 2 {
+    expect refusal(contents) == "weft_count"
+  } else {
+    expect read(contents)
+      == draft(typed[start..end].map(line => line.text).join(" ").replace("x", "|"))
+  }
+}
+
 const threading = "threading: 1 2\n"
 const tie_up = "tie-up: 1 2\n"
 const treadling = "treadling: 1 2\n"
