@@ -20,6 +20,8 @@
 9. Every seed gives the same puzzles from version to version, so a key fits a sheet printed earlier.
 10. A seed gives the same swatches with either task as with none, in the same order and on the same sides.
 11. Pages made for one task never replace those made for the other, or those made without `--task`.
+12. A file with one of these slips gets no verdict and no page:
+    - a grid with a blank line between two rows
 
 ## Other rules
 Puzzles

@@ -60,6 +60,12 @@ The report ends with such a draft, and then the name of a page that shows the we
 A weave that `holds together` has no layers or repairs listed. The page also lists any stray threads,
 which are layers by themselves.
 
+### Slips that are caught, and those that aren't
+A bad file gets no report and no page, and the message names the first line at fault. These rules keep
+a slip from being taken for another weave, but each has a limit:
+- **A file holds one grid.** A blank line between two rows is refused. Blank lines before or after a
+  grid, or anywhere in a draft, are ignored. Grids with no gap between them are one grid.
+
 ## What's proved
 The proofs cover what the program works out, and the order in which it saves and prints. Reading the
 options or a student's file, drawing the pages and wording the report are only tested.

@@ -264,7 +264,8 @@ test "a check's page lists the stray threads, and its report doesn't" with scena
 
 test "a bad file exits with 2, and the message names it and the line at fault" with scenarios {
   (contents, message) = each(
-    ("x.x.\n\n.x.x\nx.x\n", "line 4: this row isn't as long as the first"),
+    ("x.x.\n\n.x.x\nx.x\n", "line 3: a file holds one grid, with no blank lines inside it"),
+    ("\nx.x.\n.x.x\nx.x\n", "line 4: this row isn't as long as the first"),
     (
       "threading: 1 2 1 2\ntie-up: 1 2\ntreadling: 1 2 3 2\n",
       "line 3: this uses a treadle that the tie-up lacks",

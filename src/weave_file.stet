@@ -9,6 +9,7 @@ const max_number = 24
 pub table Problem | message: LogLine {
   warp_count      | "a weave has 2 to 24 warps"
   weft_count      | "a weave has 2 to 24 wefts"
+  second_grid     | "a file holds one grid, with no blank lines inside it"
   stray_mark      | "a grid has only x and . in its rows"
   uneven_row      | "this row isn't as long as the first"
   no_threading    | "a draft begins with threading:"
@@ -64,7 +65,8 @@ fn read_grid(lines: [Line]) -> Weave {
   }
 
   var rows = List<Text>()
-  for line in lines {
+  for index, line in lines {
+    if line.number != lines[0].number + index { fail line.fault(:second_grid) }
     row = line.text.words().list().join("")
     if not row.bytes.all(mark => mark is 'x' | '.') { fail line.fault(:stray_mark) }
     if rows.first() is some(first) and row.size != first.size { fail line.fault(:uneven_row) }

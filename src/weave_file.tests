@@ -16,7 +16,7 @@ test "a grid has a line for each weft, with x where the warp is on top" {
     "x.xx\nxxx.\n",
     "x.xx\nxxx.",
     "\r\nx.xx \r\nxxx.\r\n\r\n",
-    "\u{feff}  x . x x\n \t \n\txx x.\r",
+    "\u{feff} \t \n  x . x x\n\txx x.\r",
   )
   expect read(contents) == draft("|-|| |||-")
 }
@@ -30,7 +30,10 @@ test "a draft has a warp on top where any of the weft's treadles raises its shaf
 }
 
 test "a bad grid is refused at its first fault" {
-  expect refusal("x.x.\n\n.x.x\nx.x\n") == "4 uneven_row"
+  expect refusal("x.x.\n\n.x.x\nx.x\n") == "3 second_grid"
+  expect refusal("\nx.x.\n.x.x\nx.x\n") == "4 uneven_row"
+  expect refusal("x.\n.x\n\n\nx.x\n.x.\n") == "5 second_grid"
+  expect refusal("x.\n.x.\n\nx.\n") == "2 uneven_row"
   expect refusal("x.\n.x.\nxo\n") == "2 uneven_row"
   expect refusal("x.\n.X\n.\n") == "2 stray_mark"
   expect refusal("x.\n.×\n") == "2 stray_mark"
