@@ -275,6 +275,10 @@ test "a bad file exits with 2, and the message names it and the line at fault" w
       "x...\nxxx.\n..x.\nx.xx\n\nx.x.\n.x.x\n",
       "line 6: a file holds one grid, with no blank lines inside it",
     ),
+    (
+      "x x \n x x\nx x \n x x\n",
+      "line 1: write . where the weft is on top, and not a space or a tab",
+    ),
   )
   with_tool(() => {
     write_file("slip.txt", contents)
