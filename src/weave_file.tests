@@ -1,5 +1,5 @@
 import random
-import ./drafts { draft }
+import ./drafts { draft, numbered }
 import ./loom_draft { LoomDraft }
 
 // Returns the number of the line at fault, if there is one, and the name of the problem.
@@ -67,6 +67,45 @@ test "a grid is one unbroken run of rows, and any row after that is at fault" (t
     expect read(contents)
       == draft(typed[start..end].map(line => line.text).join(" ").replace("x", "|"))
   }
+}
+
+type SmallSize = Int where 2 <= it <= 5
+
+// Returns a row for each weft, in which `weft_mark` stands for the dot.
+fn typed_rows(swatch: Weave, weft_mark: Str) -> List<Text> {
+  List.filled_by(swatch.size.wefts, row => {
+    List
+      .filled_by(swatch.size.warps, column => {
+        if swatch.is_warp_on_top(weave.Crossing { column, row }) { "x" } else { "{weft_mark}" }
+      })
+      .join("")
+  })
+}
+
+test "a grid typed with spaces for its dots is never read as another weave" (
+  warps: SmallSize,
+  wefts: SmallSize,
+  bits: u64,
+) {
+  // A row with no x would be a blank line, so one warp is on top all the way down.
+  given = numbered(warps, wefts, bits)
+  free_column = each(0..warps)
+  meant = Weave.new(given.size, at => at.column == free_column or given.is_warp_on_top(at))
+
+  rows = typed_rows(meant, each(" ", "\t"))
+  contents = rows.join(each("\n", "\r\n"))
+  if typed_rows(meant, ".").find_where(row => row.has('.')) is some(index) {
+    expect refusal(contents) == "{index + 1} space_for_dot"
+  } else {
+    expect read(contents) == meant
+  }
+}
+
+test "one dot anywhere in a grid lets all its rows be spaced out" {
+  meant = numbered(3, 3, ~(u64(1) << each(0..9)))
+  space = each(" ", "\t")
+  rows = typed_rows(meant, ".").map(row => row.replace("x", "{space}x{space}"))
+  expect read(rows.join("\n")) == meant
 }
 
 const threading = "threading: 1 2\n"
