@@ -22,6 +22,7 @@
 11. Pages made for one task never replace those made for the other, or those made without `--task`.
 12. A file with one of these slips gets no verdict and no page:
     - a grid with a blank line between two rows
+    - a grid with no dot, but with a space or a tab in a row
 
 ## Other rules
 Puzzles
@@ -52,8 +53,8 @@ Checking a weave
   with 2. The message names the file, and the first line at fault, counting blank lines. A file that
   just ends too soon has no such line. A grid's first row sets how long the others have to be.
 - If the `--out` folder was made and the page then can't be saved, the empty folder stays.
-- Spaces and tabs that don't part one number from the next are ignored, as in `x . x .` and `1 + 2`. So
-  is a byte-order mark. A capital `X` is refused.
+- Spaces and tabs that don't part one number from the next are ignored, as in `1 + 2`, and in a grid that
+  has a dot. So is a byte-order mark. A capital `X` is refused.
 - `-` is refused in the treadling. A weft that's over every warp needs a treadle that raises nothing.
 - A number that's repeated, as in `1+1`, counts once.
 - A dot that begins a file's name doesn't start an extension.

@@ -65,6 +65,9 @@ A bad file gets no report and no page, and the message names the first line at f
 a slip from being taken for another weave, but each has a limit:
 - **A file holds one grid.** A blank line between two rows is refused. Blank lines before or after a
   grid, or anywhere in a draft, are ignored. Grids with no gap between them are one grid.
+- **Write `.` where the weft is on top.** A grid with no dot is refused if a row has a space or a tab,
+  even at either end. Spaces among dots are ignored, as in `x . x .`, even if they were meant as dots. A
+  line of spaces alone is a blank line, and not a weft.
 
 ## What's proved
 The proofs cover what the program works out, and the order in which it saves and prints. Reading the

@@ -10,6 +10,7 @@ pub table Problem | message: LogLine {
   warp_count      | "a weave has 2 to 24 warps"
   weft_count      | "a weave has 2 to 24 wefts"
   second_grid     | "a file holds one grid, with no blank lines inside it"
+  space_for_dot   | "write . where the weft is on top, and not a space or a tab"
   stray_mark      | "a grid has only x and . in its rows"
   uneven_row      | "this row isn't as long as the first"
   no_threading    | "a draft begins with threading:"
@@ -64,9 +65,13 @@ fn read_grid(lines: [Line]) -> Weave {
       and lines[lines.size - 1].number == lines[0].number + result.size.wefts - 1
   }
 
+  has_dot = lines.any(line => line.text.has('.'))
   var rows = List<Text>()
   for index, line in lines {
     if line.number != lines[0].number + index { fail line.fault(:second_grid) }
+    has_space = line.text.has(' ') or line.text.has('\t')
+    if has_space and not has_dot { fail line.fault(:space_for_dot) }
+
     row = line.text.words().list().join("")
     if not row.bytes.all(mark => mark is 'x' | '.') { fail line.fault(:stray_mark) }
     if rows.first() is some(first) and row.size != first.size { fail line.fault(:uneven_row) }

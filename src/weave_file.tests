@@ -45,6 +45,13 @@ test "a bad grid is refused at its first fault" {
   expect refusal(each("", "\n \n", "x.\n")) == "weft_count"
 }
 
+test "in a grid with no dot, a space in a row is at fault, and a line of spaces is blank" {
+  expect refusal("xx\n{each(" xx", "x x", "xx\t", "x x x", "x o")}\nx x\n") == "2 space_for_dot"
+  expect refusal("xx\nxxx\nx x\n") == "2 uneven_row"
+  expect refusal("xx\n  \nxx\n") == "3 second_grid"
+  expect read("  \r\nxx\r\nxx\r\n\t\r\n") == draft("|| ||")
+}
+
 table GridLine | text: Str {
   left_up      | "x."
   right_up     | ".x"
