@@ -279,6 +279,10 @@ test "a bad file exits with 2, and the message names it and the line at fault" w
       "x x \n x x\nx x \n x x\n",
       "line 1: write . where the weft is on top, and not a space or a tab",
     ),
+    (
+      "threading: 1 2 3 4\ntie-up: 13 24\ntreadling: 1 2 1 2\n",
+      "line 2: this names a shaft above 9 that has no warp; shafts are joined by +, as in 1+3",
+    ),
   )
   with_tool(() => {
     write_file("slip.txt", contents)
