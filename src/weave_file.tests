@@ -151,6 +151,33 @@ test "a draft has 2 to 24 threads each way, and 1 to 24 treadles" {
   expect refusal(threading + "tie-up:{" 1".repeat(each(0, 25))}\n" + treadling) == "2 treadle_count"
 }
 
+type OneDigit = Int where 1 <= it <= 9
+type Shafts = List<OneDigit> where 2 <= it.size <= 9
+
+test "with up to nine shafts, a tie-up that lacks any plus sign is refused" (
+  warps: Shafts,
+  raised: Shafts,
+) {
+  start = "threading: {warps.map(shaft => "{shaft}").join(" ")}\ntie-up: 1 "
+  treadle = raised.map(shaft => "{shaft}").join("+")
+  end = "\ntreadling: 1 {each(1, 2)}\n"
+  expect refusal(start + treadle + end) == "accepted"
+
+  for at, mark in treadle.bytes {
+    if mark == '+' {
+      expect refusal(start + treadle[..at] + treadle[at + 1..] + end).starts_with("2 ")
+    }
+  }
+}
+
+test "a tie-up may name any shaft that has a warp, and an empty one only up to 9" {
+  shaft = each(2..=24)
+  rest = "tie-up: 1 {each("", "1+", "1 + 0")}{shaft}\ntreadling: 1 {each(1, 2)}\n"
+  expect refusal("threading: 1 {shaft}\n" + rest) == "accepted"
+  expect refusal("threading: 1 1\n" + rest)
+    == if shaft <= 9 { "accepted" } else { "2 missing_plus" }
+}
+
 type FileSize = Int where 2 <= it <= 24
 
 fn expect_round_trip(warps: FileSize, wefts: FileSize, seed: u64) {
