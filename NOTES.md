@@ -23,6 +23,8 @@
 12. A file with one of these slips gets no verdict and no page:
     - a grid with a blank line between two rows
     - a grid with no dot, but with a space or a tab in a row
+    - a tie-up that names a shaft from 10 to 24 on which no warp is threaded
+13. A printed draft is always accepted back.
 
 ## Other rules
 Puzzles
@@ -52,6 +54,7 @@ Checking a weave
 - A failure prints no report and saves nothing. A file that can't be read exits with 1, and a bad one
   with 2. The message names the file, and the first line at fault, counting blank lines. A file that
   just ends too soon has no such line. A grid's first row sets how long the others have to be.
+- Where a line has several faults, the message is about rule 12's slips first, in that order.
 - If the `--out` folder was made and the page then can't be saved, the empty folder stays.
 - Spaces and tabs that don't part one number from the next are ignored, as in `1 + 2`, and in a grid that
   has a dot. So is a byte-order mark. A capital `X` is refused.

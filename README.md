@@ -68,6 +68,9 @@ a slip from being taken for another weave, but each has a limit:
 - **Write `.` where the weft is on top.** A grid with no dot is refused if a row has a space or a tab,
   even at either end. Spaces among dots are ignored, as in `x . x .`, even if they were meant as dots. A
   line of spaces alone is a blank line, and not a weft.
+- **Shafts are joined by `+`.** A tie-up is refused if it names a shaft from 10 to 24 that has no warp,
+  even for a treadle that's never used. Shafts 1 to 9 may be empty. `13` is shaft 13 if a warp is on it,
+  and in the treadling it's treadle 13 if the tie-up has that many.
 
 ## What's proved
 The proofs cover what the program works out, and the order in which it saves and prints. Reading the

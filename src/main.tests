@@ -237,6 +237,22 @@ test "a draft that lifts apart gets its layers, its repairs and a plainer draft"
   })
 }
 
+test "13 is shaft 13 if a warp is on it" with scenarios {
+  with_tool(() => {
+    write_file("wide.txt", "threading: 13 24 13 24\n\ntie-up: 13 9+24\n\ntreadling: 1 2 1 2\n")
+    expect run_command("--check ./wide.txt") == CommandResult {
+      stdout: """
+        4 warps, 4 wefts: holds together
+        threading: 1 2 1 2
+        tie-up: 1 2
+        treadling: 1 2 1 2
+        ./carpet-check-wide.svg
+
+        """,
+    }
+  })
+}
+
 test "a check's page lists the stray threads, and its report doesn't" with scenarios {
   with_tool(() => {
     write_file("strays.txt", "xx..xxx.xx..\n.xx.xxx..xx.\n.xxxx.xx.xxx\nxx.xx.xxxx.x\n".repeat(2))

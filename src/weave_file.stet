@@ -17,6 +17,7 @@ pub table Problem | message: LogLine {
   no_tie_up       | "tie-up: has to come after the threading"
   no_treadling    | "treadling: has to come after the tie-up"
   extra_line      | "a draft ends with its treadling"
+  missing_plus    | "this names a shaft above 9 that has no warp; shafts are joined by +, as in 1+3"
   bad_shaft       | "a shaft is a number from 1 to 24"
   bad_treadle     | "a treadle is a number from 1 to 24"
   treadle_count   | "a tie-up has 1 to 24 treadles"
@@ -87,7 +88,7 @@ fn read_grid(lines: [Line]) -> Weave {
 
 fn read_draft(lines: [Line]) -> Weave {
   threading = read_threading(after_heading(lines, 0, "threading", :no_threading))
-  tie_up = read_tie_up(after_heading(lines, 1, "tie-up", :no_tie_up))
+  tie_up = read_tie_up(after_heading(lines, 1, "tie-up", :no_tie_up), threading)
   treadling = read_treadling(after_heading(lines, 2, "treadling", :no_treadling), tie_up.size)
   if lines.get(3) is some(extra) { fail extra.fault(:extra_line) }
 
@@ -113,13 +114,23 @@ fn read_threading(line: Line) -> List<Int> {
 }
 
 // Returns the shafts that each treadle raises.
-fn read_tie_up(line: Line) -> List<Set<Int>> {
-  treadles = line.entries().map(entry => {
+fn read_tie_up(line: Line, threading: [Int]) -> List<Set<Int>> {
+  entries = line.entries()
+  if entries.any(entry => lacks_plus(entry, threading)) { fail line.fault(:missing_plus) }
+
+  treadles = entries.map(entry => {
     if entry == "-" { Set<Int>() } else { numbers(entry) else fail line.fault(:bad_shaft) }
   })
 
   if not (1 <= treadles.size <= max_number) { fail line.fault(:treadle_count) }
   treadles
+}
+
+// A shaft of two digits that has no warp is taken for two shafts, as 13 is for 1+3.
+fn lacks_plus(entry: Str, threading: [Int]) -> Bool {
+  entry.split('+').any(digits => {
+    number(digits) is some(shaft) and shaft >= 10 and not threading.has(shaft)
+  })
 }
 
 // Returns each weft's treadles.

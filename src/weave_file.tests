@@ -151,6 +151,11 @@ test "a draft has 2 to 24 threads each way, and 1 to 24 treadles" {
   expect refusal(threading + "tie-up:{" 1".repeat(each(0, 25))}\n" + treadling) == "2 treadle_count"
 }
 
+test "a missing plus is named before any other fault in the tie-up or after it" {
+  treadles = each("12 23 34 14", "34 12", "13+x", "13" + " 1".repeat(24))
+  expect refusal(threading + "\ntie-up: {treadles}\ntreadling: 0\n") == "3 missing_plus"
+}
+
 type OneDigit = Int where 1 <= it <= 9
 type Shafts = List<OneDigit> where 2 <= it.size <= 9
 
