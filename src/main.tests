@@ -344,6 +344,42 @@ test "a page is named for its file, without folders or last extension" with scen
   })
 }
 
+test "two students' files of the same name each get a page" with scenarios {
+  with_tool(() => {
+    write_file("anna/weave.txt", "\nx . x .\n. x . x\n\n\n")
+    write_file("ben/weave.txt", "x...\nxxx.\n..x.\nx.xx\n")
+    expect run_command("--check anna/weave.txt --out class") == CommandResult {
+      stdout: """
+        4 warps, 2 wefts: holds together
+        threading: 1 2 1 2
+        tie-up: 1 2
+        treadling: 1 2
+        class/carpet-check-anna-weave.svg
+
+        """,
+    }
+
+    expect run_command("--check ben/weave.txt --out class") == CommandResult {
+      stdout: """
+        4 warps, 4 wefts: lifts apart
+        layer 1: A C 1 3
+        layer 2: B D 2 4
+        repairs: A2 A4 B1 B3 C2 C4 D1 D3
+        threading: 1 2 3 4
+        tie-up: 1 1+2+3 3 1+3+4
+        treadling: 1 2 3 4
+        class/carpet-check-ben-weave.svg
+
+        """,
+    }
+
+    for (name, verdict) in [("anna-weave", "holds together"), ("ben-weave", "lifts apart")] {
+      page = saved("class/carpet-check-{name}.svg")
+      expect page.contains(">{name}</text>") and page.contains("wefts: {verdict}</text>")
+    }
+  })
+}
+
 const check_command = "--check free.txt --out class"
 const free_page = "class/carpet-check-free.svg"
 
