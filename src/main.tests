@@ -380,6 +380,53 @@ test "two students' files of the same name each get a page" with scenarios {
   })
 }
 
+table HandIn | file: Str              | page_name: Str {
+  no_folder  | "weave.txt"            | "weave"
+  anna       | "anna/weave.txt"       | "anna-weave"
+  anna_twill | "anna/twill.txt"       | "anna-twill"
+  ben        | "ben/weave.txt"        | "ben-weave"
+  cleo       | "week1/cleo/weave.txt" | "cleo-weave"
+}
+
+// Weaves of different widths have different pages.
+fn plain_weave(pairs: Int) -> Text { "{"x.".repeat(pairs)}\n{".x".repeat(pairs)}\n" }
+
+fn expect_own_page(hand_in: HandIn) {
+  findings = Findings(weave_file.read(saved(hand_in.file)))
+  expect saved("class/carpet-check-{hand_in.page_name}.svg")
+    == check_page.draw(hand_in.page_name, findings)
+}
+
+type HandIns = List<HandIn> where it.size <= 6
+
+test "after any checks, each file has a page with its own name and its latest weave" (
+  hand_ins: HandIns,
+) with scenarios {
+  with_tool(() => {
+    for index, hand_in in hand_ins {
+      write_file(hand_in.file, plain_weave(index + 1))
+      expect run_command("--check {hand_in.file} --out class").exit_code == 0
+    }
+
+    for hand_in in hand_ins { expect_own_page(hand_in) }
+  })
+}
+
+test "files that are checked at once each keep their page" with scenarios {
+  with_tool(() => {
+    for index, hand_in in HandIn.all { write_file(hand_in.file, plain_weave(index + 1)) }
+    simulate(only: [], () => {
+      codes = tasks.map_index(HandIn.all.size, index => {
+        run_command("--check {HandIn.all[index].file} --out class").exit_code
+      })
+
+      expect codes.all(code => code == 0)
+    })
+
+    for hand_in in HandIn.all { expect_own_page(hand_in) }
+  })
+}
+
 const check_command = "--check free.txt --out class"
 const free_page = "class/carpet-check-free.svg"
 
