@@ -6,6 +6,10 @@
   answers, against rule 5. The swatch may not change (rule 10). So that row goes on to ask for only the
   top layer, "the smallest group that lifts off", which has one answer, and its key says so. The other
   ways to keep rule 5 are to refuse `--level hard --task color`, or to leave that row to be mended.
+- **What should a page be called when its folder and file together are too long for a name?** A disk
+  takes 255 bytes, which leaves 238 for NAME. With its whole folder such a page couldn't be saved, and
+  the file would lose its report, against rule 14. So the folder is cut short to fit, or left out if
+  there's no room. The other way is to exit with 1.
 
 ## Rules that must always hold
 1. In every pair, one swatch holds together and the other lifts apart, and the key says which.
@@ -25,6 +29,7 @@
     - a grid with no dot, but with a space or a tab in a row
     - a tie-up that names a shaft from 10 to 24 on which no warp is threaded
 13. A printed draft is always accepted back.
+14. Any other file that an earlier version accepted gets the same report, but for its page's name.
 
 ## Other rules
 Puzzles
@@ -61,6 +66,8 @@ Checking a weave
 - `-` is refused in the treadling. A weft that's over every warp needs a treadle that raises nothing.
 - A number that's repeated, as in `1+1`, counts once.
 - A dot that begins a file's name doesn't start an extension.
+- The folder in a page's name is the last as typed, so `anna//weave.txt` gives `anna-weave`, and
+  `anna/./weave.txt` gives `weave`.
 - `--check` with `--level`, `--size`, `--seed` or `--task` exits with 2, and names that option. Of
   several it names one, which is `--task` if that's among them.
 

@@ -62,7 +62,7 @@ which are layers by themselves.
 
 ### Slips that are caught, and those that aren't
 A bad file gets no report and no page, and the message names the first line at fault. These rules keep
-a slip from being taken for another weave, but each has a limit:
+one weave from being taken for another, but each has a limit:
 - **A file holds one grid.** A blank line between two rows is refused. Blank lines before or after a
   grid, or anywhere in a draft, are ignored. Grids with no gap between them are one grid.
 - **Write `.` where the weft is on top.** A grid with no dot is refused if a row has a space or a tab,
@@ -71,6 +71,11 @@ a slip from being taken for another weave, but each has a limit:
 - **Shafts are joined by `+`.** A tie-up is refused if it names a shaft from 10 to 24 that has no warp,
   even for a treadle that's never used. Shafts 1 to 9 may be empty. `13` is shaft 13 if a warp is on it,
   and in the treadling it's treadle 13 if the tie-up has that many.
+- **Each student keeps a page.** It's saved as `carpet-check-NAME.svg`, and shows NAME, which is the last
+  folder in the path as typed, a hyphen, and the file's name without its last extension. So
+  `anna/weave.txt` gives `anna-weave`. A folder that's `.` or `..` is left out, and one that would take
+  NAME past 238 bytes is cut short. Checking a file again replaces its page. Files that come to the same
+  NAME share a page, as `week1/anna/weave.txt`, `week2/anna/weave.txt` and `anna-weave.txt` do.
 
 ## What's proved
 The proofs cover what the program works out, and the order in which it saves and prints. Reading the

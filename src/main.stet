@@ -93,12 +93,28 @@ fn make_puzzles(lesson: Lesson, folder: Path) -> u8 {
   exit_code
 }
 
-// Returns a file's name without its folders or its last extension.
-fn weave_name(file: Path) -> Text {
-  whole = file.name() else panic("a file that was read has a name")
-  name = system.decode_file_name(whole.bytes)
-  stem = name.cut_last('.').0
-  if stem.is_empty() { name } else { stem }
+// A disk takes 255 bytes in a name, and the rest of a check page's name uses 17.
+const max_name_bytes = 238
+
+// Returns a file's last folder, a hyphen, and its name without its last extension. This takes the
+// path as it was typed, since a Path's text leaves out a folder that is `.`.
+fn weave_name(typed_path: Str) -> Text {
+  parts = typed_path.split('/').filter(part => not part.is_empty())
+  file = parts.last() else panic("a file that was read has a name")
+  before_dot = file.cut_last('.').0
+  stem = if before_dot.is_empty() { file } else { before_dot }
+
+  var folder: Text = parts.get(parts.size - 2) else return stem
+  if folder is "." | ".." { return stem }
+
+  // A folder that's too long is cut short, or the page couldn't be saved.
+  while not folder.is_empty() {
+    name = "{folder}-{stem}"
+    if system.raw_name_bytes(name).size <= max_name_bytes { return name }
+    _ = folder.pop()
+  }
+
+  stem
 }
 
 fn save_check_page(name: Str, findings: Findings, folder: Path) -> Path {
@@ -108,7 +124,7 @@ fn save_check_page(name: Str, findings: Findings, folder: Path) -> Path {
   path
 }
 
-fn check_weave(file: Path, folder: Path) -> u8 {
+fn check_weave(file: Path, typed_path: Str, folder: Path) -> u8 {
   // Nothing is printed until the page is saved, and the report is of the findings on that page.
   claim before Console.print(_) { io.save returned _ }
   claim before report.lines(reported) { save_check_page(findings: reported) returned _ }
@@ -119,7 +135,7 @@ fn check_weave(file: Path, folder: Path) -> u8 {
   contents = io.read(file) catch e { return io.report(1, "carpet: {e}") }
   swatch = weave_file.read(contents) catch e { return io.report(2, "carpet: {file}: {e}") }
   findings = Findings(swatch)
-  path = save_check_page(weave_name(file), findings, folder) catch e {
+  path = save_check_page(weave_name(typed_path), findings, folder) catch e {
     return io.report(1, "carpet: {e}")
   }
 
@@ -131,7 +147,9 @@ fn check_weave(file: Path, folder: Path) -> u8 {
 fn main() -> u8 {
   options = cli.read<Options>("carpet") catch e { return cli.report(e) }
   folder = options.out?.path() else "."
-  if options.check is some(file) { return check_weave(file.path(), folder) }
+  if options.check is some(file) {
+    return check_weave(file.path(), file.setting().path_text(), folder)
+  }
 
   level = options.level else :medium
   lesson = Lesson {

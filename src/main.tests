@@ -230,7 +230,7 @@ test "a draft that lifts apart gets its layers, its repairs and a plainer draft"
         threading: 1 2 3 4
         tie-up: 1 1+2+3 3 1+3+4
         treadling: 1 2 3 4
-        class/carpet-check-double.v2.svg
+        class/carpet-check-drafts-double.v2.svg
 
         """,
     }
@@ -327,11 +327,11 @@ test "a check refuses the puzzles' options, even at their defaults" with scenari
   })
 }
 
-test "a page is named for its file, without folders or last extension" with scenarios {
+test "a page is named for its last folder and its file, without the last extension" with scenarios {
   (file, name) = each(
     ("free", "free"),
-    ("term.2/free", "free"),
-    ("a/b/double.v2.txt", "double.v2"),
+    ("term.2/free", "term.2-free"),
+    ("a/b/double.v2.txt", "b-double.v2"),
     ("plain.", "plain"),
     (".plain", ".plain"),
     (".plain.txt", ".plain"),
@@ -342,6 +342,47 @@ test "a page is named for its file, without folders or last extension" with scen
     expect run_command("--check {file}").stdout.ends_with("\n./carpet-check-{name}.svg\n")
     expect saved("carpet-check-{name}.svg").contains(">{name}</text>")
   })
+}
+
+test "only the last folder as it's typed counts, and not if it's . or .." with scenarios {
+  (file, name) = each(
+    ("week1/cleo/solid.txt", "cleo-solid"),
+    ("./week1/cleo//solid.txt", "cleo-solid"),
+    ("week1/./cleo/solid.txt", "cleo-solid"),
+    ("week1/cleo/./solid.txt", "solid"),
+    ("week1/cleo/../solid.txt", "solid"),
+  )
+  with_tool(() => {
+    for folder in ["week1", "week1/cleo"] { write_file("{folder}/solid.txt", "xx\r\nxx\r\n") }
+    expect run_command("--check {file}") == CommandResult {
+      stdout: """
+        2 warps, 2 wefts: lifts apart
+        layer 1: A
+        layer 2: B
+        layer 3: 1
+        layer 4: 2
+        repairs: none
+        threading: 1 1
+        tie-up: 1
+        treadling: 1 1
+        ./carpet-check-{name}.svg
+
+        """,
+    }
+  })
+}
+
+expect weave_name("/weave.txt") == "weave"
+expect weave_name("/.anna/.weave") == ".anna-.weave"
+
+test "a folder is cut short only as far as the page's name needs" {
+  (room, start) = each((5, "Zoë-"), (4, "Zo-"), (3, "Zo-"), (2, "Z-"), (1, ""), (0, ""))
+  stem = "w".repeat(255 - "carpet-check-.svg".size - room)
+  expect weave_name("Zoë/{stem}.txt") == start + stem
+
+  // A byte that isn't UTF-8 takes one byte on the disk.
+  folder = system.decode_file_name([0xeb; 232])
+  expect weave_name("{folder}/weave.txt") == "{folder}-weave"
 }
 
 test "two students' files of the same name each get a page" with scenarios {

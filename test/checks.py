@@ -171,6 +171,11 @@ check("1" + "@" * 237, stacked("001" + "2" * 21, "0" * 22 + "22"))
 check("2" + "@" * 237, stacked("001" + "3" * 21, "0" * 21 + "233"))
 check("3" + "@" * 237, stacked("00112" + "4" * 19, "0" * 19 + "11344"))
 
+# The folder has to be cut short for a real disk to take the page's name.
+os.mkdir("f" * 255)
+cut_name = "f" * 232 + "-weave"
+assert run("f" * 255 + "/weave", ["x.", ".x"])[-1] == f"./carpet-check-{cut_name}.svg"
+
 for bits in range(16):
     check(f"smallest {bits}", weave(2, 2, lambda c, r: bits >> (2 * c + r) & 1))
 
