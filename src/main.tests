@@ -327,6 +327,31 @@ test "a check refuses the puzzles' options, even at their defaults" with scenari
   })
 }
 
+test "an option that's given twice is refused by name, and nothing is saved" with scenarios {
+  (arguments, option) = each(
+    ("--check one.txt --check two.txt", "--check"),
+    ("--check=one.txt --out . --check one.txt", "--check"),
+    ("--check two.txt --out class --out .", "--out"),
+    ("--check two.txt -o class --out .", "--out"),
+    ("--check two.txt --out class -o .", "--out"),
+    ("--seed 1 -l hard --level easy", "--level"),
+    ("--seed 1 -l easy -leasy", "--level"),
+    ("--seed 1 -l easy --size 7 --size 6", "--size"),
+    ("--seed 1 -l easy --seed=1", "--seed"),
+    ("--seed 1 -l easy --task color --task mend", "--task"),
+  )
+  with_tool(() => {
+    write_file("one.txt", "x...\nxxx.\n..x.\nx.xx\n")
+    write_file("two.txt", "x.\n.x\n")
+    result = run_command(arguments)
+    expect result.exit_code == 2 and result.stdout == ""
+    expect result.stderr.contains("{option} was given twice")
+    for page in ["check-one", "check-two", "easy-6x6-1-key", "easy-6x6-1-mend-key"] {
+      expect read_file("carpet-{page}.svg") is none
+    }
+  })
+}
+
 test "a page is named for its last folder and its file, without the last extension" with scenarios {
   (file, name) = each(
     ("free", "free"),
