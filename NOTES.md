@@ -78,5 +78,7 @@ Both
   the folder, even if `--out` ends with one.
 - A link inside the working folder isn't followed out of it, for `--check` or `--out`. That exits with 1.
 - Nothing is printed until the saving is over, so a closed pipe can't cost a page.
+- An option that's given twice, in either spelling, exits with 2 and is named by its long name, even if
+  the values agree. `--help` twice still prints the help.
 - A wrong option exits with 2, and a page that can't be saved with 1. If the pages are saved but their
   names can't be printed, it exits with 141 for a closed pipe, and otherwise with 101.

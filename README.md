@@ -20,7 +20,7 @@ Each run saves two SVG pages and prints their names, here `class/carpet-hard-10x
 | `hard` | 8 × 8 | One of two interleaved cloths, or one of three in the third pair |
 
 `--size` is from 6 to 12. Without `--seed` you get new puzzles, and the page shows the seed that makes
-them again.
+them again. An option that's given twice is refused.
 
 ## One task for a whole sheet
     tmp/main --seed 3 --task color
@@ -36,8 +36,8 @@ that row asks for only the top layer, the smallest group that lifts off, so that
 ## Checking a weave of your own
     tmp/main --check double.txt --out class
 
-The file gives 2 to 24 warps and 2 to 24 wefts, in either of two forms. A grid has a line for each weft
-from the top, with `x` where the warp is on top and `.` where the weft is:
+A run checks one file, which gives 2 to 24 warps and 2 to 24 wefts in either of two forms. A grid has a
+line for each weft from the top, with `x` where the warp is on top and `.` where the weft is:
 
     x...
     xxx.

@@ -145,7 +145,7 @@ fn check_weave(file: Path, typed_path: Str, folder: Path) -> u8 {
 }
 
 fn main() -> u8 {
-  options = cli.read<Options>("carpet") catch e { return cli.report(e) }
+  options = cli.read<Options>("carpet", reject_repeats: true) catch e { return cli.report(e) }
   folder = options.out?.path() else "."
   if options.check is some(file) {
     return check_weave(file.path(), file.setting().path_text(), folder)
