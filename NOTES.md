@@ -1,15 +1,14 @@
 # Notes
 
 ## Open questions about the spec
-- **What should `--task color` ask of a hard sheet's third pair?** Its swatch has three layers, so both
-  the top one and the top two together are loose, and "color its loose layer" would have two right
-  answers, against rule 5. The swatch may not change (rule 10). So that row goes on to ask for only the
-  top layer, "the smallest group that lifts off", which has one answer, and its key says so. The other
-  ways to keep rule 5 are to refuse `--level hard --task color`, or to leave that row to be mended.
 - **What should a page be called when its folder and file together are too long for a name?** A disk
   takes 255 bytes, which leaves 238 for NAME. With its whole folder such a page couldn't be saved, and
   the file would lose its report, against rule 14. So the folder is cut short to fit, or left out if
   there's no room. The other way is to exit with 1.
+- **Is a line of spaces at the top or bottom of a grid with no dot a row, or a blank line?** It could be
+  a weft that's on top all the way across, typed with spaces. It's taken as blank and ignored, so `xx`,
+  `xx` and a line of two spaces get a verdict on two wefts. Refusing it would turn away files that just
+  end with a stray space on a line of its own.
 
 ## Rules that must always hold
 1. In every pair, one swatch holds together and the other lifts apart, and the key says which.
@@ -35,6 +34,8 @@
 Puzzles
 - A swatch is square. One that lifts apart has two layers, except that a hard sheet's third has three.
   Every hard row to mend warns of more than two, and so does that third row if it's to be colored.
+- With `--level hard --task color`, the third row asks for only the top layer, which keeps rule 5.
+- Every key lists the repairs, whatever the task.
 - With `--task`, all three rows set that task. It follows the seed in both files' names, and in the top
   corner of both pages, as in `seed 3, all to mend`.
 - The two swatches of a pair differ at four crossings, of which one is a repair, and show the same
@@ -49,6 +50,7 @@ Puzzles
 
 Checking a weave
 - The report comes within two seconds, and exits with 0 whatever the verdict.
+- A file is read whole before it's judged, however large it is.
 - Where several layers could come next, the earliest letter or number goes first.
 - The printed draft has one treadle for each weft. Identical warps share a shaft, and identical wefts a
   treadle. Both are numbered in order of first use, and a treadle's shafts ascend.
@@ -76,7 +78,8 @@ Both
 - A tray's labels are upright. A weft's number is at its left end, or its right where that's crowded.
 - A file of the same name is replaced, and a missing folder is made. A page's path has one slash after
   the folder, even if `--out` ends with one.
-- A link inside the working folder isn't followed out of it, for `--check` or `--out`. That exits with 1.
+- A link out of the working folder is refused, for `--check` or `--out`. That exits with 1.
+- A name that isn't UTF-8 is saved rightly, but isn't printed exactly.
 - Nothing is printed until the saving is over, so a closed pipe can't cost a page.
 - An option that's given twice, in either spelling, exits with 2 and is named by its long name, even if
   the values agree. `--help` twice still prints the help.
