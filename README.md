@@ -125,8 +125,8 @@ It's proved that no pair can skip this check, and that in one that passes:
   and that the labels are upright and apart. It doesn't render the page.
 - That a student's file is read rightly, that a bad one is refused at its first fault, and that the
   printed draft reads back as the same weave. That includes the three slips above. For a grid, it's
-  proved that the lines taken as rows have consecutive numbers and give a weft each, but finding and
-  numbering them is only tested.
+  proved that there are as many wefts as rows, and as lines from the first row to the last. Finding the
+  rows and their line numbers is only tested.
 - That each student's page has its own name and weave, even when several are checked at once.
 - That a check's report and page give its answers, with tied layers and strays in order and the draft
   numbered by first use. test/checks.py compares both with its own solver, for about 50 weaves. Those
