@@ -1,14 +1,12 @@
-import ./drafts { draft, loose_groups, numbered }
-
-// Each thread goes over and under, but A, C, 1 and 3 are woven only with each other.
-const double_cloth = "|--- |||- --|- |-||"
+import ./grids { double_cloth, grid, numbered, twill }
+import ./slow_model { loose_groups }
 
 test "plain weave and twill hold, and double cloth and a floating thread don't" {
-  expect is_sound(draft("|- -|"))
-  expect is_sound(draft("||-- -||- --|| |--|"))
-  expect not is_sound(draft(double_cloth))
-  expect not is_sound(draft("|-| ||- |-|"))
-  expect not is_sound(draft("|"))
+  expect is_sound(grid("x. .x"))
+  expect is_sound(grid(twill))
+  expect not is_sound(grid(double_cloth))
+  expect not is_sound(grid("x.x xx. x.x"))
+  expect not is_sound(grid("x"))
 }
 
 test "every 3 by 3 weave is sound just when no group is loose" {
@@ -21,27 +19,27 @@ fn labels(weave: Weave, group: Group) -> Text {
 }
 
 fn layer_labels(text: Str) -> Text {
-  weave = draft(text)
+  weave = grid(text)
   layers(weave).map(layer => labels(weave, layer)).join(" ")
 }
 
 fn repair_labels(text: Str) -> Text {
-  repairs(draft(text)).map(crossing => crossing.label()).join(" ")
+  repairs(grid(text)).map(crossing => crossing.label()).join(" ")
 }
 
 test "layers come from the top down" {
-  expect layer_labels("|- -|") == "AB12"
+  expect layer_labels("x. .x") == "AB12"
   expect layer_labels(double_cloth) == "AC13 BD24"
-  expect layer_labels("|-| ||- |-|") == "A BC123"
-  expect layer_labels("|| ||") == "A B 1 2"
-  expect layer_labels("|-|| |||-") == "A C BD12"
-  expect layer_labels("|- -- -| --") == "2 4 AB13"
+  expect layer_labels("x.x xx. x.x") == "A BC123"
+  expect layer_labels("xx xx") == "A B 1 2"
+  expect layer_labels("x.xx xxx.") == "A C BD12"
+  expect layer_labels("x. .. .x ..") == "2 4 AB13"
 }
 
 test "double cloth is mended wherever its layers cross, and two free threads can't be mended" {
   expect repair_labels(double_cloth) == "A2 A4 B1 B3 C2 C4 D1 D3"
-  expect repair_labels("|-| ||- |-|") == "A1 A2 A3"
-  expect repair_labels("|||- ||-| |||- ||-|") == ""
+  expect repair_labels("x.x xx. x.x") == "A1 A2 A3"
+  expect repair_labels("xxx. xx.x xxx. xx.x") == ""
 }
 
 type SmallSize = Int where 1 <= it <= 4

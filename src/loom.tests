@@ -1,5 +1,5 @@
 import random
-import ./drafts { draft }
+import ./grids { grid }
 
 fn layer_sizes(swatch: Weave) -> List<Int> { lifting.layers(swatch).map(layer => layer.size) }
 
@@ -29,7 +29,7 @@ test "the search gives up on a swatch with no twin" {
   var rng = random.new(1)
 
   // The first has too few crossings for the decoys. In the second, no weft is on top to swap.
-  original = draft(each("|| -|", "|||||| |||||| |||||| |||||| |||||| ||||||"))
+  original = grid(each("xx .x", "xxxxxx xxxxxx xxxxxx xxxxxx xxxxxx xxxxxx"))
   expect sound_twin(edit rng, original, lifting.repairs(original)) is none
 }
 

@@ -1,16 +1,16 @@
-import ./drafts { draft, numbered }
+import ./grids { grid, numbered }
 
-fn printed(rows: Str) -> Text { LoomDraft(draft(rows)).lines().join("\n") }
+fn printed(rows: Str) -> Text { LoomDraft(grid(rows)).lines().join("\n") }
 
 test "identical warps share a shaft, and identical wefts share a treadle" {
-  expect printed("||--|| -||--| --||-- |--||-")
+  expect printed("xx..xx .xx..x ..xx.. x..xx.")
     == "threading: 1 2 3 4 1 2\ntie-up: 1+2 2+3 3+4 1+4\ntreadling: 1 2 3 4"
-  expect printed("-|| -|| |-- -||") == "threading: 1 2 2\ntie-up: 2 1\ntreadling: 1 1 2 1"
+  expect printed(".xx .xx x.. .xx") == "threading: 1 2 2\ntie-up: 2 1\ntreadling: 1 1 2 1"
 }
 
 test "a treadle that raises nothing is a dash" {
-  expect printed("-- --") == "threading: 1 1\ntie-up: -\ntreadling: 1 1"
-  expect printed("|- --") == "threading: 1 2\ntie-up: 1 -\ntreadling: 1 2"
+  expect printed(".. ..") == "threading: 1 1\ntie-up: -\ntreadling: 1 1"
+  expect printed("x. ..") == "threading: 1 2\ntie-up: 1 -\ntreadling: 1 2"
 }
 
 fn are_in_order_of_first_use(numbers: [Int]) -> Bool {

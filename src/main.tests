@@ -2,6 +2,7 @@
 import system { FakeDisk }
 import tasks
 import server/scenarios { CommandResult, read_file, run_command, start_command, write_file }
+import ./grids { as_file, double_cloth }
 
 fn with_tool(scene: fn()) {
   scenarios.run(main, autostart: false, files: [("taken", "a file")], scene)
@@ -288,7 +289,7 @@ test "a bad file exits with 2, and the message names it and the line at fault" w
     ),
     ("x.x.\n", "a weave has 2 to 24 wefts"),
     (
-      "x...\nxxx.\n..x.\nx.xx\n\nx.x.\n.x.x\n",
+      as_file(double_cloth) + "\nx.x.\n.x.x\n",
       "line 6: a file holds one grid, with no blank lines inside it",
     ),
     (
@@ -341,7 +342,7 @@ test "an option that's given twice is refused by name, and nothing is saved" wit
     ("--seed 1 -l easy --task color --task mend", "--task"),
   )
   with_tool(() => {
-    write_file("one.txt", "x...\nxxx.\n..x.\nx.xx\n")
+    write_file("one.txt", as_file(double_cloth))
     write_file("two.txt", "x.\n.x\n")
     result = run_command(arguments)
     expect result.exit_code == 2 and result.stdout == ""
@@ -413,7 +414,7 @@ test "a folder is cut short only as far as the page's name needs" {
 test "two students' files of the same name each get a page" with scenarios {
   with_tool(() => {
     write_file("anna/weave.txt", "\nx . x .\n. x . x\n\n\n")
-    write_file("ben/weave.txt", "x...\nxxx.\n..x.\nx.xx\n")
+    write_file("ben/weave.txt", as_file(double_cloth))
     expect run_command("--check anna/weave.txt --out class") == CommandResult {
       stdout: """
         4 warps, 2 wefts: holds together

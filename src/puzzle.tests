@@ -1,26 +1,25 @@
 import codec
 import sha256
-import ./drafts { draft, loose_groups }
+import ./grids { double_cloth, grid, twill }
+import ./slow_model { loose_groups }
 
 fn is_fair(level: Level, task: Task, sound: Str, separable: Str) -> Bool {
-  checked(level, task, draft(sound), draft(separable), :left) is not none
+  checked(level, task, grid(sound), grid(separable), :left) is not none
 }
 
-const twill = "||-- -||- --|| |--|"
-const double_cloth = "|--- |||- --|- |-||"
-const double_cloth_twin = "-|-- |-|| --|- |-||"
+const double_cloth_twin = ".x.. x.xx ..x. x.xx"
 
 test "an unfair pair is refused" {
-  free_thread = "||-- |-|- |--| ||-|"
-  free_thread_twin = "--|| |-|- |--| ||-|"
-  three_layers = "||-| |-|| ---- ||--"
-  three_layers_twin = "--|| |-|| -|-- ||--"
-  two_free_threads = "|||- ||-| |||- ||-|"
+  free_thread = "xx.. x.x. x..x xx.x"
+  free_thread_twin = "..xx x.x. x..x xx.x"
+  three_layers = "xx.x x.xx .... xx.."
+  three_layers_twin = "..xx x.xx .x.. xx.."
+  two_free_threads = "xxx. xx.x xxx. xx.x"
 
   expect is_fair(:hard, :color, double_cloth_twin, double_cloth)
   expect not is_fair(:easy, :color, twill, twill)
   expect not is_fair(:easy, :color, double_cloth, double_cloth)
-  expect not is_fair(:easy, :color, "-||- |-|- --|- |-||", double_cloth)  // Alike, but not sound.
+  expect not is_fair(:easy, :color, ".xx. x.x. ..x. x.xx", double_cloth)  // Alike, but not sound.
   expect is_fair(:easy, :color, free_thread_twin, free_thread)
   expect not is_fair(:hard, :color, free_thread_twin, free_thread)
   expect is_fair(:easy, :mend, three_layers_twin, three_layers)
@@ -31,14 +30,14 @@ test "an unfair pair is refused" {
 test "a sound swatch that isn't a look-alike is refused" {
   (sound, separable) = each(
     (twill, double_cloth),
-    ("-|--| |-||- --|-| |-||- |-|-|", double_cloth),  // Its twin, with two more threads.
-    ("-|-- |-|- --|- |-||", double_cloth),            // Three differences.
-    ("-||- |||- |--- |-||", double_cloth),            // Five.
-    ("-||- ||-- --|- |-||", double_cloth),            // Two of the four are repairs.
-    ("--|| |-|| |--- ||--", "||-| |-|| ---- ||--"),   // None is.
-    ("--|- |--- |--| ||-|", "||-- |-|- |--| ||-|"),   // It shows less warp.
+    (".x..x x.xx. ..x.x x.xx. x.x.x", double_cloth),  // Its twin, with two more threads.
+    (".x.. x.x. ..x. x.xx", double_cloth),            // Three differences.
+    (".xx. xxx. x... x.xx", double_cloth),            // Five.
+    (".xx. xx.. ..x. x.xx", double_cloth),            // Two of the four are repairs.
+    ("..xx x.xx x... xx..", "xx.x x.xx .... xx.."),   // None is.
+    ("..x. x... x..x xx.x", "xx.. x.x. x..x xx.x"),   // It shows less warp.
   )
-  expect lifting.is_sound(draft(sound))
+  expect lifting.is_sound(grid(sound))
   expect not is_fair(:easy, :mend, sound, separable)
 }
 

@@ -1,4 +1,4 @@
-import ./drafts { draft, numbered }
+import ./grids { grid, numbered }
 
 fn attribute(element: Str, name: Str) -> Str {
   (_, some(rest)) = element.cut_text(" {name}='") else panic("no {name} in {element}")
@@ -75,7 +75,7 @@ test "each crossing shows its top thread and no other" (
 }
 
 test "a thread is unbroken where the one above it has been taken away" {
-  picture = labeled(draft("|- -|"), [:warp(0), :weft(0)])
+  picture = labeled(grid("x. .x"), [:warp(0), :weft(0)])
   expect fills_at(picture, 10, 10) == ["A"]
   expect fills_at(picture, 10, 30) == ["A"]
   expect fills_at(picture, 30, 10) == ["1"]
@@ -83,7 +83,7 @@ test "a thread is unbroken where the one above it has been taken away" {
 }
 
 test "a ribbon has shadows only where it goes under" {
-  picture = draw(draft("|"), [:warp(0), :weft(0)], thread => thread.label()).into_text()
+  picture = draw(grid("x"), [:warp(0), :weft(0)], thread => thread.label()).into_text()
   expect picture.count("weft-diving") == 1 and picture.count("weft-rising") == 1
   expect picture.count("warp-diving") == 0 and picture.count("warp-rising") == 0
 }

@@ -1,5 +1,5 @@
 import random
-import ./drafts { draft, numbered }
+import ./grids { grid, numbered }
 import ./loom_draft { LoomDraft }
 
 // Returns the number of the line at fault, if there is one, and the name of the problem.
@@ -18,7 +18,7 @@ test "a grid has a line for each weft, with x where the warp is on top" {
     "\r\nx.xx \r\nxxx.\r\n\r\n",
     "\u{feff} \t \n  x . x x\n\txx x.\r",
   )
-  expect read(contents) == draft("|-|| |||-")
+  expect read(contents) == grid("x.xx xxx.")
 }
 
 test "a draft has a warp on top where any of the weft's treadles raises its shaft" {
@@ -26,7 +26,7 @@ test "a draft has a warp on top where any of the weft's treadles raises its shaf
     "threading: 24 1 2\ntie-up: 1 - 2+24 7\ntreadling: 1 2 3 3+1\n",
     "\r\n  threading :24  1\t2 \r\n\r\ntie-up: 1+1 - 24 + 2 7\r\ntreadling: 01 2+4 3 1 +3",
   )
-  expect read(contents) == draft("-|- --- |-| |||")
+  expect read(contents) == grid(".x. ... x.x xxx")
 }
 
 test "a bad grid is refused at its first fault" {
@@ -49,7 +49,7 @@ test "in a grid with no dot, a space in a row is at fault, and a line of spaces 
   expect refusal("xx\n{each(" xx", "x x", "xx\t", "x x x", "x o")}\nx x\n") == "2 space_for_dot"
   expect refusal("xx\nxxx\nx x\n") == "2 uneven_row"
   expect refusal("xx\n  \nxx\n") == "3 second_grid"
-  expect read("  \r\nxx\r\nxx\r\n\t\r\n") == draft("|| ||")
+  expect read("  \r\nxx\r\nxx\r\n\t\r\n") == grid("xx xx")
 }
 
 table GridLine | text: Str {
@@ -71,8 +71,7 @@ test "a grid is one unbroken run of rows, and any row after that is at fault" (t
   } else if size < 2 {
     expect refusal(contents) == "weft_count"
   } else {
-    expect read(contents)
-      == draft(typed[start..end].map(line => line.text).join(" ").replace("x", "|"))
+    expect read(contents) == grid(typed[start..end].map(line => line.text).join(" "))
   }
 }
 
@@ -192,7 +191,7 @@ fn expect_round_trip(warps: FileSize, wefts: FileSize, seed: u64) {
   })
 
   given = read(rows.join("\n"))
-  expect given == draft(rows.join(" ").replace("x", "|"))
+  expect given == grid(rows.join(" "))
   expect read(LoomDraft(given).lines().join("\n")) == given
 }
 

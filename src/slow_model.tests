@@ -1,20 +1,9 @@
-// Weaves for tests, and a slow model of the spec that tries every group of threads.
-import ./weave { Crossing, SwatchSize, Thread, ThreadCount, Weave }
+// A slow model of the spec, which tries every group of threads. It has to stay apart from
+// lifting.stet, which it checks.
+import ./weave { Crossing, SwatchSize, Thread, Weave }
 
-// Reads a weave such as "|- -|": a word for each row, with | where the warp is on top.
-pub fn draft(text: Str) -> Weave {
-  rows = text.words().list()
-  size = SwatchSize { warps: rows[0].size, wefts: rows.size }
-  Weave.new(size, crossing => rows[crossing.row][crossing.column] == '|')
-}
-
-// Each number below 2^(warps * wefts) gives a different weave.
-pub fn numbered(warps: ThreadCount, wefts: ThreadCount, number: u64) -> Weave {
-  size = SwatchSize { warps, wefts }
-  Weave.new(size, crossing => ((number >> (crossing.row * warps + crossing.column)) & 1) == 1)
-}
-
-// Tries each way to choose some warps and some wefts, other than none of them or all of them.
+// Returns every loose group. It tries each way to choose some warps and some wefts, other than none
+// of them or all of them.
 pub fn loose_groups(weave: Weave) -> List<Set<Thread>> {
   SwatchSize { warps, wefts } = weave.size
   var groups = List<Set<Thread>>()
