@@ -6,7 +6,7 @@ import system
 import ./answer_key
 import ./check_page
 import ./findings { Findings }
-import ./loom { PuzzleSize }
+import ./random_swatches { PuzzleSize }
 import ./puzzle { Lesson, Level, Puzzle, Task }
 import ./report
 import ./sheet

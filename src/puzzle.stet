@@ -2,7 +2,7 @@
 // that a sheet or a key shows.
 import random { Rng }
 import ./lifting { Group, are_layers, holds_together, is_loose }
-import ./loom { PuzzleSize, Structure }
+import ./random_swatches { PuzzleSize, Structure }
 import ./weave { Crossing, Thread, Weave }
 
 pub table Level | default_size: PuzzleSize {
@@ -91,11 +91,11 @@ pub fn Puzzle.new(edit rng: Rng, level: Level, task: Task, size: PuzzleSize) -> 
     and result.separable.size == weave.square(size)
   claim not result.asks_for_top_layer()
 
-  separable = loom.separable(edit rng, size, structure_for(level, task))
-  sound = loom.sound_twin(edit rng, separable, lifting.repairs(separable))
-    else panic("the loom wove a swatch with no twin")
+  separable = random_swatches.separable(edit rng, size, structure_for(level, task))
+  sound = random_swatches.sound_twin(edit rng, separable, lifting.repairs(separable))
+    else panic("a random swatch has no twin")
   side: Side = if rng.below(2) == 0 { :left } else { :right }
-  checked(level, task, sound, separable, side) else panic("the loom wove an unfair puzzle")
+  checked(level, task, sound, separable, side) else panic("a random pair is an unfair puzzle")
 }
 
 // Works out the answers, or returns none if this pair wouldn't be a fair puzzle.
