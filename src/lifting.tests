@@ -42,11 +42,12 @@ test "double cloth is mended wherever its layers cross, and two free threads can
   expect repair_labels("xxx. xx.x xxx. xx.x") == ""
 }
 
-type SmallSize = Int where 1 <= it <= 4
+// The slow model's work doubles with each thread.
+type ModelSize = Int where 1 <= it <= 4
 
 test "layers and repairs agree with trying every group" (
-  warps: SmallSize,
-  wefts: SmallSize,
+  warps: ModelSize,
+  wefts: ModelSize,
   number: u16,
 ) {
   weave = numbered(warps, wefts, number)

@@ -19,11 +19,12 @@ fn are_in_order_of_first_use(numbers: [Int]) -> Bool {
   seen == List.filled_by(seen.size, at => at)
 }
 
-type SmallSize = Int where 1 <= it <= 6
+// Threads this short are often identical, and so share a shaft or a treadle.
+type DraftSize = Int where 1 <= it <= 6
 
 test "a draft has no spare shaft or treadle, and its numbers are in order" (
-  warps: SmallSize,
-  wefts: SmallSize,
+  warps: DraftSize,
+  wefts: DraftSize,
   bits: u64,
 ) {
   weave = numbered(warps, wefts, bits)

@@ -59,11 +59,12 @@ fn point_on(thread: Thread, along: Int) -> (Int, Int) {
   }
 }
 
-type SmallSize = Int where 1 <= it <= 5
+// A u32 has a bit for each crossing of a swatch of this size.
+type PictureSize = Int where 1 <= it <= 5
 
 test "each crossing shows its top thread and no other" (
-  warps: SmallSize,
-  wefts: SmallSize,
+  warps: PictureSize,
+  wefts: PictureSize,
   bits: u32,
 ) {
   swatch = numbered(warps, wefts, bits)
@@ -89,8 +90,8 @@ test "a ribbon has shadows only where it goes under" {
 }
 
 test "a thread shows from end to end, except under another" (
-  warps: SmallSize,
-  wefts: SmallSize,
+  warps: PictureSize,
+  wefts: PictureSize,
   bits: u32,
   removed: u16,
 ) {
@@ -131,8 +132,8 @@ fn gradient_of(fill: Str) -> Gradient {
 }
 
 test "each ribbon has a sheen across it, painted over its color" (
-  warps: SmallSize,
-  wefts: SmallSize,
+  warps: PictureSize,
+  wefts: PictureSize,
   bits: u32,
 ) {
   swatch = numbered(warps, wefts, bits)
@@ -159,8 +160,8 @@ fn darkest_point(shadow: Patch) -> (Int, Int) {
 }
 
 test "a shadow falls on the lower thread, at each edge of the upper" (
-  warps: SmallSize,
-  wefts: SmallSize,
+  warps: PictureSize,
+  wefts: PictureSize,
   bits: u32,
   removed: u16,
 ) {

@@ -75,7 +75,8 @@ test "a grid is one unbroken run of rows, and any row after that is at fault" (t
   }
 }
 
-type SmallSize = Int where 2 <= it <= 5
+// A file needs two threads each way, and rows this short often have no dot.
+type TypedSize = Int where 2 <= it <= 5
 
 // Returns a row for each weft, in which `weft_mark` stands for the dot.
 fn typed_rows(swatch: Weave, weft_mark: Str) -> List<Text> {
@@ -89,8 +90,8 @@ fn typed_rows(swatch: Weave, weft_mark: Str) -> List<Text> {
 }
 
 test "a grid typed with spaces for its dots is never read as another weave" (
-  warps: SmallSize,
-  wefts: SmallSize,
+  warps: TypedSize,
+  wefts: TypedSize,
   bits: u64,
 ) {
   // A row with no x would be a blank line, so one warp is on top all the way down.
