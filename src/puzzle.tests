@@ -104,38 +104,25 @@ test "the separable swatch is on the left about half of the time" {
   expect 35 <= on_left <= 65
 }
 
-// Names the side that lifts apart, and the crossings where the pair differs.
-fn summary(puzzle: Puzzle) -> Text {
-  differences =
-    puzzle.separable.crossings().filter(at => puzzle.sound.top(at) != puzzle.separable.top(at))
-  "{puzzle.separable_side.name} {differences.map(at => at.label()).join(" ")}"
-}
-
-// A teacher may print a key long after its sheet, so a change that fails this has to be announced.
-test "a seed still gives the puzzles that it gave in earlier versions" {
-  (level, expected) = each(
-    (Level.easy, "left A2 D1 D5 F5, left A6 B2 E2 F1, right C4 C5 D4 F6"),
-    (Level.medium, "left B5 C1 F4 F6, right B5 E3 E4 F2, right A1 B3 D3 F4"),
-    (Level.hard, "left B3 B6 F1 F6, left A4 B2 E2 F6, right A3 B5 D1 D5"),
-  )
-  expect Lesson { level, size: 6, seed: 7 }.puzzles().map(summary).join(", ") == expected
-}
-
 // Returns a short hash of what's on top at each crossing of these swatches.
 fn fingerprint(swatches: [Weave]) -> Text {
   tops = swatches.flat_map(swatch => swatch.crossings().map(at => swatch.top(at).label()))
   codec.hex(sha256.sha256(tops.join(" "))[..4])
 }
 
-// A key shows just the sides and the separable swatches, so it fits old sheets while those stay.
-test "a seed still gives the very same swatches, at the default sizes and the largest" {
-  (level, size, expected) = each(
-    (Level.easy, 6, "right right left, separable 8b0a460c, sound e2dc5b8e"),
-    (Level.medium, 7, "right left left, separable 51ee962b, sound 07245199"),
-    (Level.hard, 8, "left right left, separable 0c6426f2, sound 6aae52a6"),
-    (Level.hard, 12, "left right right, separable d0396226, sound 410bef82"),
+// A teacher may print a key long after its sheet, so every version has to give these. The separable
+// swatches are hashed apart from the sound ones, since a key shows only them and their sides.
+test "a seed still gives the puzzles that it gave in earlier versions" {
+  (level, size, seed, expected) = each(
+    (Level.easy, 6, 7, "left left right, separable 9d30a394, sound 449f7694"),
+    (Level.medium, 6, 7, "left right right, separable 572228da, sound e0b9e357"),
+    (Level.hard, 6, 7, "left left right, separable 30f84089, sound 0fb06406"),
+    (Level.easy, 6, 1, "right right left, separable 8b0a460c, sound e2dc5b8e"),
+    (Level.medium, 7, 1, "right left left, separable 51ee962b, sound 07245199"),
+    (Level.hard, 8, 1, "left right left, separable 0c6426f2, sound 6aae52a6"),
+    (Level.hard, 12, 1, "left right right, separable d0396226, sound 410bef82"),
   )
-  puzzles = Lesson { level, size, seed: 1 }.puzzles()
+  puzzles = Lesson { level, size, seed: u64(seed) }.puzzles()
   sides = puzzles.map(puzzle => puzzle.separable_side.name).join(" ")
   separable = fingerprint(puzzles.map(puzzle => puzzle.separable))
   sound = fingerprint(puzzles.map(puzzle => puzzle.sound))
