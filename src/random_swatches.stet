@@ -139,49 +139,59 @@ fn float_excess(swatch: Weave) -> Int {
   float_lengths(swatch).sum(length => max(length - longest_quiet_float, 0))
 }
 
-// Returns a sound look-alike of `original`. It differs at one of the repairs and at three decoys,
-// so that spotting the differences doesn't solve the puzzle. It shows just as much warp, and of
-// several such twins it's the one whose floats are most alike. Returns none if it finds no twin.
+// Returns a sound look-alike of `original`, or none if it finds none. The twin differs at one of
+// the repairs and at three decoys, so that spotting the differences doesn't solve the puzzle, and
+// it shows just as much warp. One search picks the closest of several twins. If that one's longest
+// float would give it away, a second search looks for any twin whose longest float is the same.
 pub fn sound_twin(edit rng: Rng, original: Weave, repairs: [Crossing]) -> Weave? {
   decoys = original.crossings().filter(crossing => not repairs.has(crossing))
+  search = TwinSearch { original, repairs, decoys, longest: longest_float(original) }
+  closest = try search.closest_of_several(edit rng)
+  if longest_float(closest) == search.longest { return closest }
+
+  // A float from edge to edge is a free thread, which no sound twin can match.
+  if search.longest == original.size.longer_side() { return closest }
+
+  // The second search has a copy of the generator. If it drew from the real one, it would change
+  // the sides and the later puzzles of seeds whose keys have been printed.
+  var spare_rng = copy rng
+  search.first_with_same_float(edit spare_rng) else closest
+}
+
+// The swatch that needs a twin, the crossings that a twin may flip, and the swatch's longest float.
+data TwinSearch { original: read Weave, repairs: [Crossing], decoys: [Crossing], longest: Int }
+
+// Finds several twins, and returns the one whose floats are most like the original's.
+fn TwinSearch.closest_of_several(self, edit rng: Rng) -> Weave? {
   var twins = List<Weave>()
   for _ in 0..max_tries {
     if twins.size == twins_to_compare { break }
-    twin = random_variant(edit rng, original, repairs, decoys) else continue
+    twin = @random_variant(edit rng) else continue
     if lifting.is_sound(twin) { twins.push(twin) }
   }
 
-  longest = longest_float(original)
-  excess = float_excess(original)
-  closest = try twins.min_by(
-    twin => ((longest_float(twin) - longest).abs(), (float_excess(twin) - excess).abs())
+  excess = float_excess(@original)
+  twins.min_by(
+    twin => ((longest_float(twin) - @longest).abs(), (float_excess(twin) - excess).abs())
   )
+}
 
-  // A float from edge to edge is a free thread, which no sound twin can match.
-  if longest_float(closest) == longest or longest == original.size.longer_side() { return closest }
-
-  // In a large double cloth, nearly every twin has a longer float, which would give it away. This
-  // looks further with a copy of the generator, so that a seed's key stays as it has been printed.
-  var spare_rng = copy rng
+// In a large double cloth nearly every twin has a longer float, so this may take many tries.
+fn TwinSearch.first_with_same_float(self, edit rng: Rng) -> Weave? {
   for _ in 0..max_tries {
-    twin = random_variant(edit spare_rng, original, repairs, decoys) else continue
-    if longest_float(twin) == longest and lifting.is_sound(twin) { return twin }
+    twin = @random_variant(edit rng) else continue
+    if longest_float(twin) == @longest and lifting.is_sound(twin) { return twin }
   }
 
-  closest
+  none
 }
 
 // Flips one repair and three decoys, or returns none if those would change how much warp shows.
-fn random_variant(
-  edit rng: Rng,
-  original: Weave,
-  repairs: [Crossing],
-  decoys: [Crossing],
-) -> Weave? {
-  changes = rng.sample(repairs, 1) + rng.sample(decoys, 3)
-  if changes.count(crossing => original.is_warp_on_top(crossing)) != 2 { return none }
+fn TwinSearch.random_variant(self, edit rng: Rng) -> Weave? {
+  changes = rng.sample(@repairs, 1) + rng.sample(@decoys, 3)
+  if changes.count(crossing => @original.is_warp_on_top(crossing)) != 2 { return none }
 
-  var variant = copy original
+  var variant = copy @original
   for crossing in changes { variant = variant.flipped(crossing) }
   variant
 }

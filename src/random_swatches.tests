@@ -44,13 +44,18 @@ test "different seeds give different swatches" {
   expect seen.size == 10
 }
 
+// Weaves a pair, and returns how much longer the sound swatch's longest float is than the other's.
+fn float_difference(edit rng: Rng, size: PuzzleSize, structure: Structure) -> Int {
+  original = separable(edit rng, size, structure)
+  twin = sound_twin(edit rng, original, lifting.repairs(original)) else panic("no twin")
+  longest_float(twin) - longest_float(original)
+}
+
 test "the longest float seldom tells a hard pair apart" {
   structure = each(Structure.double_cloth, Structure.triple_cloth)
   var rng = random.new(1), told_apart = 0
   for _ in 0..20 {
-    original = separable(edit rng, 8, structure)
-    twin = sound_twin(edit rng, original, lifting.repairs(original)) else panic("no twin")
-    if longest_float(twin) != longest_float(original) { told_apart += 1 }
+    if float_difference(edit rng, 8, structure) != 0 { told_apart += 1 }
   }
 
   expect told_apart <= 3
@@ -58,9 +63,7 @@ test "the longest float seldom tells a hard pair apart" {
 
 test "the sound swatch of a large double cloth doesn't stand out by a longer float" {
   var rng = random.new(1)
-  original = separable(edit rng, 12, :double_cloth)
-  twin = sound_twin(edit rng, original, lifting.repairs(original)) else panic("no twin")
-  expect longest_float(twin) == longest_float(original)
+  expect float_difference(edit rng, 12, :double_cloth) == 0
 }
 
 // A rare swatch gets no such twin, so this can't be asked of all seeds.
@@ -69,9 +72,5 @@ test "a hard pair has the same longest float, at every size" {
   size = each(6..=12)
   structure = each(Structure.double_cloth, Structure.triple_cloth)
   var rng = random.new(size)
-  for _ in 0..5 {
-    original = separable(edit rng, size, structure)
-    twin = sound_twin(edit rng, original, lifting.repairs(original)) else panic("no twin")
-    expect longest_float(twin) == longest_float(original)
-  }
+  for _ in 0..5 { expect float_difference(edit rng, size, structure) == 0 }
 }
