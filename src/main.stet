@@ -2,11 +2,11 @@
 // carpet --check FILE [--out FOLDER]
 import cli
 import io
-import system
 import ./answer_key
 import ./check_page
 import ./findings { Findings }
 import ./random_swatches { PuzzleSize }
+import ./page_names { PageFile }
 import ./puzzle { Lesson, Level, Puzzle, Task }
 import ./report
 import ./sheet
@@ -34,20 +34,6 @@ Options is cli.Cli {
 // A seed that we choose is short enough to copy from a printed page.
 const fresh_seeds = 1_000_000
 
-// The name has all that decides the puzzles, so a run never replaces a page of other puzzles.
-fn file_name(lesson: Lesson, kind: Str) -> Text {
-  ending = if lesson.task is some(task) { "{task.name}-{kind}" } else { kind }
-  "carpet-{lesson.level.name}-{lesson.size}x{lesson.size}-{lesson.seed}-{ending}.svg"
-}
-
-// Pages for one task never replace those for the other, or those for none.
-pub proof fn tasks_share_no_name(one: Lesson, other: Lesson, kind: Str, other_kind: Str) {
-  require one.task != other.task
-  require kind is "key" | "sheet", other_kind is "key" | "sheet"
-
-  claim file_name(one, kind) != file_name(other, other_kind)
-}
-
 // A sheet isn't even drawn until the key to those very puzzles has been saved.
 claim before sheet.draw(_, asked) {
   any answer_key.draw(_, answered) returned key {
@@ -55,73 +41,42 @@ claim before sheet.draw(_, asked) {
   }
 }
 
-// Adds the path of each page to `saved`, once it's there.
-fn save_pages(lesson: Lesson, puzzles: [Puzzle], folder: Path, edit saved: List<Path>) {
+// Adds each page's file to `saved`, once it's there.
+fn save_pages(lesson: Lesson, puzzles: [Puzzle], folder: Path, edit saved: List<PageFile>) {
   // Printing to a closed pipe ends the program, which would leave the job half done.
   claim never uses Stdout
 
   io.make_folders(folder)
+  key_file = PageFile { folder, name: page_names.for_lesson(lesson, :key) }
+  sheet_file = PageFile { folder, name: page_names.for_lesson(lesson, :sheet) }
 
   // The key comes first, so that a run that fails never leaves a sheet without its answers.
-  save("{folder}/{file_name(lesson, "key")}", answer_key.draw(lesson, puzzles), edit saved)
-  save("{folder}/{file_name(lesson, "sheet")}", sheet.draw(lesson, puzzles), edit saved)
+  save(key_file, answer_key.draw(lesson, puzzles), edit saved)
+  save(sheet_file, sheet.draw(lesson, puzzles), edit saved)
 }
 
-fn save(path: Path, svg: Str, edit saved: List<Path>) {
-  claim if succeeds { io.save(path, svg) returned _ }
+fn save(file: PageFile, svg: Str, edit saved: List<PageFile>) {
+  claim if succeeds { io.save(file.path(), svg) returned _ }
 
-  io.save(path, svg)
-  saved.push(path)
-}
-
-// One slash follows the folder, however many the teacher ended it with.
-fn printed_name(page: Path) -> Text {
-  path = page.display()
-  (typed_folder, some(name)) = path.cut_last('/') else panic("a page is saved in a folder")
-  var folder = typed_folder
-  while folder.strip_suffix("/") is some(shorter) { folder = shorter }
-  "{folder}/{name}"
+  io.save(file.path(), svg)
+  saved.push(file)
 }
 
 fn make_puzzles(lesson: Lesson, folder: Path) -> u8 {
-  var saved = List<Path>(), exit_code: u8 = 0
+  var saved = List<PageFile>(), exit_code: u8 = 0
   save_pages(lesson, lesson.puzzles(), folder, edit saved) catch e {
     exit_code = io.report(1, "carpet: {e}")
   }
 
-  for path in saved { Console.print(printed_name(path)) }
+  for file in saved { Console.print(file.printed_path()) }
   exit_code
 }
 
-// A disk takes 255 bytes in a name, and the rest of a check page's name uses 17.
-const max_name_bytes = 238
-
-// Returns a file's last folder, a hyphen, and its name without its last extension. This takes the
-// path as it was typed, since a Path's text leaves out a folder that is `.`.
-fn weave_name(typed_path: Str) -> Text {
-  parts = typed_path.split('/').filter(part => not part.is_empty())
-  file = parts.last() else panic("a file that was read has a name")
-  before_dot = file.cut_last('.').0
-  stem = if before_dot.is_empty() { file } else { before_dot }
-
-  var folder: Text = parts.get(parts.size - 2) else return stem
-  if folder is "." | ".." { return stem }
-
-  // A folder that's too long is cut short, or the page couldn't be saved.
-  while not folder.is_empty() {
-    name = "{folder}-{stem}"
-    if system.raw_name_bytes(name).size <= max_name_bytes { return name }
-    _ = folder.pop()
-  }
-
-  stem
-}
-
-fn save_check_page(name: Str, findings: Findings, folder: Path) -> Path {
-  path: Path = "{folder}/carpet-check-{name}.svg"
+fn save_check_page(weave_name: Str, findings: Findings, folder: Path) -> PageFile {
+  file = PageFile { folder, name: page_names.for_check(weave_name) }
   io.make_folders(folder)
-  io.save(path, check_page.draw(name, findings))
-  path
+  io.save(file.path(), check_page.draw(weave_name, findings))
+  file
 }
 
 fn check_weave(file: Path, typed_path: Str, folder: Path) -> u8 {
@@ -135,12 +90,12 @@ fn check_weave(file: Path, typed_path: Str, folder: Path) -> u8 {
   contents = io.read(file) catch e { return io.report(1, "carpet: {e}") }
   swatch = weave_file.read(contents) catch e { return io.report(2, "carpet: {file}: {e}") }
   findings = Findings(swatch)
-  path = save_check_page(weave_name(typed_path), findings, folder) catch e {
+  page = save_check_page(page_names.weave_name(typed_path), findings, folder) catch e {
     return io.report(1, "carpet: {e}")
   }
 
   for line in report.lines(findings) { Console.print(line) }
-  Console.print(printed_name(path))
+  Console.print(page.printed_path())
   0
 }
 

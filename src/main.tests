@@ -50,14 +50,12 @@ test "a wrong option exits with 2, and a folder that can't be made with 1" with 
 }
 
 test "one slash follows the folder" with scenarios {
-  (out, folder) = each(("a/", "a"), ("a//", "a"), ("a/b/", "a/b"), ("./", "."))
+  (out, folder) = each(("a/", "a"), ("a//", "a"), ("a/b/", "a/b"), ("./", "."), ("a/.", "a"))
   with_tool(() => {
     expect run_command("--level easy --seed 1 --out {out}").stdout
       == "{folder}/carpet-easy-6x6-1-key.svg\n{folder}/carpet-easy-6x6-1-sheet.svg\n"
   })
 }
-
-expect printed_name("//page.svg") == "/page.svg"
 
 const easy_command = "--level easy --seed 1 --out class"
 const easy_key = "class/carpet-easy-6x6-1-key.svg"
@@ -118,9 +116,9 @@ test "two saves at once into a new folder both leave whole pages"
   lesson = Lesson { level: :easy, size: 6, seed: 1 }
   simulate(only: [], () => {
     counts = tasks.map_index(2, _ => {
-      var paths = List<Path>()
-      save_pages(lesson, [], "class", edit paths)
-      paths.size
+      var files = List<PageFile>()
+      save_pages(lesson, [], "class", edit files)
+      files.size
     })
 
     expect counts == [2, 2]
@@ -396,19 +394,6 @@ test "only the last folder as it's typed counts, and not if it's . or .." with s
         """,
     }
   })
-}
-
-expect weave_name("/weave.txt") == "weave"
-expect weave_name("/.anna/.weave") == ".anna-.weave"
-
-test "a folder is cut short only as far as the page's name needs" {
-  (room, start) = each((5, "Zoë-"), (4, "Zo-"), (3, "Zo-"), (2, "Z-"), (1, ""), (0, ""))
-  stem = "w".repeat(255 - "carpet-check-.svg".size - room)
-  expect weave_name("Zoë/{stem}.txt") == start + stem
-
-  // A byte that isn't UTF-8 takes one byte on the disk.
-  folder = system.decode_file_name([0xeb; 232])
-  expect weave_name("{folder}/weave.txt") == "{folder}-weave"
 }
 
 test "two students' files of the same name each get a page" with scenarios {
