@@ -3,14 +3,11 @@
 import cli
 import io
 import ./answer_key
-import ./check_page
-import ./findings { Findings }
+import ./check_job
 import ./random_swatches { PuzzleSize }
 import ./page_names { PageFile }
 import ./puzzle { Lesson, Level, Puzzle, Task }
-import ./report
 import ./sheet
-import ./weave_file
 
 // Saves a sheet of weaving puzzles and its answer key as SVG, and prints their names. Or
 // checks whether a weave of your own holds together.
@@ -72,38 +69,11 @@ fn make_puzzles(lesson: Lesson, folder: Path) -> u8 {
   exit_code
 }
 
-fn save_check_page(weave_name: Str, findings: Findings, folder: Path) -> PageFile {
-  file = PageFile { folder, name: page_names.for_check(weave_name) }
-  io.make_folders(folder)
-  io.save(file.path(), check_page.draw(weave_name, findings))
-  file
-}
-
-fn check_weave(file: Path, typed_path: Str, folder: Path) -> u8 {
-  // Nothing is printed until the page is saved, and the report is of the findings on that page.
-  claim before Console.print(_) { io.save returned _ }
-  claim before report.lines(reported) { save_check_page(findings: reported) returned _ }
-
-  // Nothing is saved, and no folder is made, for a file that's refused.
-  claim before save_check_page(_, _, _) { weave_file.read returned _ }
-
-  contents = io.read(file) catch e { return io.report(1, "carpet: {e}") }
-  swatch = weave_file.read(contents) catch e { return io.report(2, "carpet: {file}: {e}") }
-  findings = Findings(swatch)
-  page = save_check_page(page_names.weave_name(typed_path), findings, folder) catch e {
-    return io.report(1, "carpet: {e}")
-  }
-
-  for line in report.lines(findings) { Console.print(line) }
-  Console.print(page.printed_path())
-  0
-}
-
-fn main() -> u8 {
+pub fn main() -> u8 {
   options = cli.read<Options>("carpet", reject_repeats: true) catch e { return cli.report(e) }
   folder = options.out?.path() else "."
   if options.check is some(file) {
-    return check_weave(file.path(), file.setting().path_text(), folder)
+    return check_job.run(file.path(), file.setting().path_text(), folder)
   }
 
   level = options.level else :medium
