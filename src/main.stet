@@ -1,12 +1,11 @@
 // carpet [--level LEVEL] [--size N] [--seed N] [--task TASK] [--out FOLDER]
 // carpet --check FILE [--out FOLDER]
 import cli
-import io
 import ./answer_key
 import ./check_job
+import ./puzzle { Lesson, Level, Task }
+import ./puzzle_job
 import ./random_swatches { PuzzleSize }
-import ./page_names { PageFile }
-import ./puzzle { Lesson, Level, Puzzle, Task }
 import ./sheet
 
 // Saves a sheet of weaving puzzles and its answer key as SVG, and prints their names. Or
@@ -31,44 +30,15 @@ Options is cli.Cli {
 // A seed that we choose is short enough to copy from a printed page.
 const fresh_seeds = 1_000_000
 
-// A sheet isn't even drawn until the key to those very puzzles has been saved.
+// A sheet isn't even drawn until the key to those very puzzles has been saved. This is here so
+// that it covers the whole program.
 claim before sheet.draw(_, asked) {
   any answer_key.draw(_, answered) returned key {
-    identical(answered, asked) and save(svg: key) returned _
+    identical(answered, asked) and puzzle_job.save(svg: key) returned _
   }
 }
 
-// Adds each page's file to `saved`, once it's there.
-fn save_pages(lesson: Lesson, puzzles: [Puzzle], folder: Path, edit saved: List<PageFile>) {
-  // Printing to a closed pipe ends the program, which would leave the job half done.
-  claim never uses Stdout
-
-  io.make_folders(folder)
-  key_file = PageFile { folder, name: page_names.for_lesson(lesson, :key) }
-  sheet_file = PageFile { folder, name: page_names.for_lesson(lesson, :sheet) }
-
-  // The key comes first, so that a run that fails never leaves a sheet without its answers.
-  save(key_file, answer_key.draw(lesson, puzzles), edit saved)
-  save(sheet_file, sheet.draw(lesson, puzzles), edit saved)
-}
-
-fn save(file: PageFile, svg: Str, edit saved: List<PageFile>) {
-  claim if succeeds { io.save(file.path(), svg) returned _ }
-
-  io.save(file.path(), svg)
-  saved.push(file)
-}
-
-fn make_puzzles(lesson: Lesson, folder: Path) -> u8 {
-  var saved = List<PageFile>(), exit_code: u8 = 0
-  save_pages(lesson, lesson.puzzles(), folder, edit saved) catch e {
-    exit_code = io.report(1, "carpet: {e}")
-  }
-
-  for file in saved { Console.print(file.printed_path()) }
-  exit_code
-}
-
+// This is public so that machine.tests can run it.
 pub fn main() -> u8 {
   options = cli.read<Options>("carpet", reject_repeats: true) catch e { return cli.report(e) }
   folder = options.out?.path() else "."
@@ -84,5 +54,5 @@ pub fn main() -> u8 {
     task: options.task,
   }
 
-  make_puzzles(lesson, folder)
+  puzzle_job.run(lesson, folder)
 }
