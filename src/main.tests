@@ -1,5 +1,5 @@
-// These tests run the real main on a simulated machine.
-import server/scenarios { CommandResult, read_file, run_command, write_file }
+// The options: their defaults, and then those that are refused. Each job has its own tests.
+import server/scenarios { read_file, run_command, write_file }
 import ./grids { as_file, double_cloth }
 import ./machine { saved, with_tool }
 
@@ -8,22 +8,6 @@ test "with no options, it makes medium puzzles and prints the seed on the page" 
     path = run_command("").stdout.lines()[1]
     ["./carpet", "medium", "7x7", seed, "sheet.svg"] = path.split('-').list() else panic("{path}")
     expect saved(path.trim_prefix("./")).contains("medium, 7 × 7, seed {seed}<")
-  })
-}
-
-test "a wrong option exits with 2" with scenarios {
-  with_tool(() => {
-    for arguments in ["--size 5", "--size 13", "--level evil", "--seed -1", "stray"] {
-      expect run_command(arguments).exit_code == 2
-    }
-  })
-}
-
-test "one slash follows the folder" with scenarios {
-  (out, folder) = each(("a/", "a"), ("a//", "a"), ("a/b/", "a/b"), ("./", "."), ("a/.", "a"))
-  with_tool(() => {
-    expect run_command("--level easy --seed 1 --out {out}").stdout
-      == "{folder}/carpet-easy-6x6-1-key.svg\n{folder}/carpet-easy-6x6-1-sheet.svg\n"
   })
 }
 
@@ -45,16 +29,11 @@ test "each run gets a new seed, which makes its page again" with scenarios {
   })
 }
 
-test "a task follows the seed in both files' names" with scenarios {
-  (arguments, stem) = each(
-    ("--seed 3 --task mend", "./carpet-medium-7x7-3-mend"),
-    ("--task color --seed 3", "./carpet-medium-7x7-3-color"),
-    ("--seed 3", "./carpet-medium-7x7-3"),
-    ("--level easy --size 9 --seed 12 --task color --out week1/", "week1/carpet-easy-9x9-12-color"),
-    ("--level hard --size 12 --seed 7 --task mend", "./carpet-hard-12x12-7-mend"),
-  )
+test "a wrong option exits with 2" with scenarios {
   with_tool(() => {
-    expect run_command(arguments) == CommandResult { stdout: "{stem}-key.svg\n{stem}-sheet.svg\n" }
+    for arguments in ["--size 5", "--size 13", "--level evil", "--seed -1", "stray"] {
+      expect run_command(arguments).exit_code == 2
+    }
   })
 }
 
@@ -108,51 +87,6 @@ test "an option that's given twice is refused by name, and nothing is saved" wit
     expect result.stderr.contains("{option} was given twice")
     for page in ["check-one", "check-two", "easy-6x6-1-key", "easy-6x6-1-mend-key"] {
       expect read_file("carpet-{page}.svg") is none
-    }
-  })
-}
-
-test "a page is named for its last folder and its file, without the last extension" with scenarios {
-  (file, name) = each(
-    ("free", "free"),
-    ("term.2/free", "term.2-free"),
-    ("a/b/double.v2.txt", "b-double.v2"),
-    ("plain.", "plain"),
-    (".plain", ".plain"),
-    (".plain.txt", ".plain"),
-    ("Zoë.txt", "Zoë"),
-  )
-  with_tool(() => {
-    write_file(file, "x.\n.x\n")
-    expect run_command("--check {file}").stdout.ends_with("\n./carpet-check-{name}.svg\n")
-    expect saved("carpet-check-{name}.svg").contains(">{name}</text>")
-  })
-}
-
-test "only the last folder as it's typed counts, and not if it's . or .." with scenarios {
-  (file, name) = each(
-    ("week1/cleo/solid.txt", "cleo-solid"),
-    ("./week1/cleo//solid.txt", "cleo-solid"),
-    ("week1/./cleo/solid.txt", "cleo-solid"),
-    ("week1/cleo/./solid.txt", "solid"),
-    ("week1/cleo/../solid.txt", "solid"),
-  )
-  with_tool(() => {
-    for folder in ["week1", "week1/cleo"] { write_file("{folder}/solid.txt", "xx\r\nxx\r\n") }
-    expect run_command("--check {file}") == CommandResult {
-      stdout: """
-        2 warps, 2 wefts: lifts apart
-        layer 1: A
-        layer 2: B
-        layer 3: 1
-        layer 4: 2
-        repairs: none
-        threading: 1 1
-        tie-up: 1
-        treadling: 1 1
-        ./carpet-check-{name}.svg
-
-        """,
     }
   })
 }
