@@ -57,6 +57,47 @@ test "13 is shaft 13 if a warp is on it" with scenarios {
   })
 }
 
+test "a draft may have a byte-order mark, spaces around a plus, and a shaft twice" with scenarios {
+  with_tool(() => {
+    write_file("spaced.txt", "\u{feff}threading: 1 2 3\ntie-up: 1 + 3 2+2 -\ntreadling: 1 2 3\n")
+    expect run_command("--check spaced.txt") == CommandResult {
+      stdout: """
+        3 warps, 3 wefts: lifts apart
+        layer 1: 3
+        layer 2: A B C 1 2
+        repairs: A3 B3 C3
+        threading: 1 2 1
+        tie-up: 1 2 -
+        treadling: 1 2 3
+        ./carpet-check-spaced.svg
+
+        """,
+    }
+  })
+}
+
+test "a line of spaces after a grid with no dot isn't a weft" with scenarios {
+  with_tool(() => {
+    write_file("anna/weave.txt", "xxx\nxxx\n  \n")
+    expect run_command("--check anna/./weave.txt") == CommandResult {
+      stdout: """
+        3 warps, 2 wefts: lifts apart
+        layer 1: A
+        layer 2: B
+        layer 3: C
+        layer 4: 1
+        layer 5: 2
+        repairs: none
+        threading: 1 1 1
+        tie-up: 1
+        treadling: 1 1
+        ./carpet-check-weave.svg
+
+        """,
+    }
+  })
+}
+
 test "a check's page lists the stray threads, and its report doesn't" with scenarios {
   with_tool(() => {
     write_file("strays.txt", "xx..xxx.xx..\n.xx.xxx..xx.\n.xxxx.xx.xxx\nxx.xx.xxxx.x\n".repeat(2))
@@ -91,6 +132,7 @@ test "a bad file exits with 2, and the message names it and the line at fault" w
       "line 3: this uses a treadle that the tie-up lacks",
     ),
     ("x.x.\n", "a weave has 2 to 24 wefts"),
+    ("x.\n.x\n".repeat(12) + "x.\n", "line 25: a weave has 2 to 24 wefts"),
     (
       as_file(double_cloth) + "\nx.x.\n.x.x\n",
       "line 6: a file holds one grid, with no blank lines inside it",

@@ -29,11 +29,17 @@ test "each run gets a new seed, which makes its page again" with scenarios {
   })
 }
 
-test "a wrong option exits with 2" with scenarios {
+test "a wrong option exits with 2, and the message says what's wrong" with scenarios {
+  (arguments, culprit) = each(
+    ("--size 5", "--size"),
+    ("--size 13", "--size"),
+    ("--level evil", "--level"),
+    ("--seed -1", "--seed"),
+    ("stray", "operands"),
+  )
   with_tool(() => {
-    for arguments in ["--size 5", "--size 13", "--level evil", "--seed -1", "stray"] {
-      expect run_command(arguments).exit_code == 2
-    }
+    result = run_command(arguments)
+    expect result.exit_code == 2 and result.stdout == "" and result.stderr.contains(culprit)
   })
 }
 
@@ -74,6 +80,7 @@ test "an option that's given twice is refused by name, and nothing is saved" wit
     ("--check two.txt -o class --out .", "--out"),
     ("--check two.txt --out class -o .", "--out"),
     ("--seed 1 -l hard --level easy", "--level"),
+    ("--seed 1 -l easy --level easy", "--level"),
     ("--seed 1 -l easy -leasy", "--level"),
     ("--seed 1 -l easy --size 7 --size 6", "--size"),
     ("--seed 1 -l easy --seed=1", "--seed"),

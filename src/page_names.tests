@@ -8,6 +8,10 @@ test "a task follows the seed in both files' names" with scenarios {
     ("--seed 3", "./carpet-medium-7x7-3"),
     ("--level easy --size 9 --seed 12 --task color --out week1/", "week1/carpet-easy-9x9-12-color"),
     ("--level hard --size 12 --seed 7 --task mend", "./carpet-hard-12x12-7-mend"),
+    (
+      "-l hard --task color --seed 18446744073709551615 -o term/week2",
+      "term/week2/carpet-hard-8x8-18446744073709551615-color",
+    ),
   )
   with_tool(() => {
     expect run_command(arguments) == CommandResult { stdout: "{stem}-key.svg\n{stem}-sheet.svg\n" }
@@ -70,6 +74,31 @@ test "a folder is cut short only as far as the page's name needs" {
   // A byte that isn't UTF-8 takes one byte on the disk.
   folder = system.decode_file_name([0xeb; 232])
   expect weave_name("{folder}/weave.txt") == "{folder}-weave"
+}
+
+test "a check whose folder is cut short still gets its report and its page" with scenarios {
+  file = "f".repeat(240) + "/weave.txt"
+  page = "carpet-check-{"f".repeat(232)}-weave.svg"
+  with_tool(() => {
+    write_file(file, "x.\nxx\n")
+    expect run_command("--check {file}") == CommandResult {
+      stdout: """
+        2 warps, 2 wefts: lifts apart
+        layer 1: A
+        layer 2: 1
+        layer 3: B
+        layer 4: 2
+        repairs: A2
+        threading: 1 2
+        tie-up: 1 1+2
+        treadling: 1 2
+        ./{page}
+
+        """,
+    }
+
+    expect saved(page).contains(">2 warps, 2 wefts: lifts apart<")
+  })
 }
 
 test "one slash follows the folder" with scenarios {
