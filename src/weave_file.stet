@@ -69,21 +69,37 @@ fn read_grid(lines: [Line]) -> Weave {
   has_dot = lines.any(line => line.text.has('.'))
   var rows = List<Text>()
   for index, line in lines {
-    if line.number != lines[0].number + index { fail line.fault(:second_grid) }
-    has_space = line.text.has(' ') or line.text.has('\t')
-    if has_space and not has_dot { fail line.fault(:space_for_dot) }
+    // A line is refused for just one problem, so the order of the tests picks the message, here and
+    // in the two functions below. A slip comes first, since it may have caused the other problems.
+    follows_gap = line.number != lines[0].number + index
+    if grid_slip(line, follows_gap, has_dot) is some(slip) { fail line.fault(slip) }
 
     row = line.text.words().list().join("")
-    if not row.bytes.all(mark => mark is 'x' | '.') { fail line.fault(:stray_mark) }
-    if rows.first() is some(first) and row.size != first.size { fail line.fault(:uneven_row) }
-    if thread_count(row.size) is none { fail line.fault(:warp_count) }
-    if rows.size == weave.max_size { fail line.fault(:weft_count) }
+    if row_problem(row, rows) is some(problem) { fail line.fault(problem) }
     rows.push(row)
   }
 
   wefts = thread_count(rows.size) else fail BadFile { line_number: none, problem: :weft_count }
   size = SwatchSize { warps: rows[0].size, wefts }
   Weave.new(size, crossing => rows[crossing.row][crossing.column] == 'x')
+}
+
+// Returns the first slip on a line that could get the grid taken for another weave.
+fn grid_slip(line: Line, follows_gap: Bool, grid_has_dot: Bool) -> Problem? {
+  if follows_gap { return :second_grid }
+  has_space = line.text.has(' ') or line.text.has('\t')
+  if has_space and not grid_has_dot { return :space_for_dot }
+  none
+}
+
+// Returns the first reason that a row can't follow those above it. Its marks come before its
+// length, since a stray mark may be what makes it too long.
+fn row_problem(row: Str, rows_above: [Text]) -> Problem? {
+  if not row.bytes.all(mark => mark is 'x' | '.') { return :stray_mark }
+  if rows_above.first() is some(first) and row.size != first.size { return :uneven_row }
+  if thread_count(row.size) is none { return :warp_count }
+  if rows_above.size == weave.max_size { return :weft_count }
+  none
 }
 
 fn read_draft(lines: [Line]) -> Weave {

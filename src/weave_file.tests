@@ -45,6 +45,16 @@ test "a bad grid is refused at its first fault" {
   expect refusal(each("", "\n \n", "x.\n")) == "weft_count"
 }
 
+test "of several faults in one row, a slip is named first, and then its marks and its length" {
+  full = "x.\n".repeat(24)
+  expect refusal("xx\n\nx x\n") == "3 second_grid"
+  expect refusal("xx\nx o\n") == "2 space_for_dot"
+  expect refusal("x.\n.xo\n") == "2 stray_mark"
+  expect refusal("x.\nx\n") == "2 uneven_row"
+  expect refusal(full + "xo\n") == "25 stray_mark"
+  expect refusal(full + "x.x\n") == "25 uneven_row"
+}
+
 test "in a grid with no dot, a space in a row is at fault, and a line of spaces is blank" {
   expect refusal("xx\n{each(" xx", "x x", "xx\t", "x x x", "x o")}\nx x\n") == "2 space_for_dot"
   expect refusal("xx\nxxx\nx x\n") == "2 uneven_row"
