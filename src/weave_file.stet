@@ -6,6 +6,8 @@ const min_threads = 2
 // Shafts and treadles are numbered from 1 to this.
 const max_number = 24
 
+const max_one_digit = 9
+
 pub table Problem | message: LogLine {
   warp_count      | "a weave has 2 to 24 warps"
   weft_count      | "a weave has 2 to 24 wefts"
@@ -129,29 +131,38 @@ fn read_threading(line: Line) -> List<Int> {
   shafts
 }
 
-// Returns the shafts that each treadle raises.
+// Returns the shafts that each treadle raises. A missing plus is a slip, so it's named even if a
+// bad shaft comes before it.
 fn read_tie_up(line: Line, threading: [Int]) -> List<Set<Int>> {
   entries = line.entries()
-  if entries.any(entry => lacks_plus(entry, threading)) { fail line.fault(:missing_plus) }
+  var treadles = List<Set<Int>>(), has_bad_shaft = false
+  for entry in entries {
+    shafts = if entry == "-" { Numbers {} } else { numbers(entry) }
+    if shafts.good.any(shaft => lacks_plus(shaft, threading)) { fail line.fault(:missing_plus) }
+    if shafts.has_bad { has_bad_shaft = true }
 
-  treadles = entries.map(entry => {
-    if entry == "-" { Set<Int>() } else { numbers(entry) else fail line.fault(:bad_shaft) }
-  })
+    // A longer line is refused below, and a huge one would fill the memory with sets.
+    if entries.size <= max_number { treadles.push(shafts.good) }
+  }
 
-  if not (1 <= treadles.size <= max_number) { fail line.fault(:treadle_count) }
+  if has_bad_shaft { fail line.fault(:bad_shaft) }
+  if not (1 <= entries.size <= max_number) { fail line.fault(:treadle_count) }
   treadles
 }
 
 // A shaft of two digits that has no warp is taken for two shafts, as 13 is for 1+3.
-fn lacks_plus(entry: Str, threading: [Int]) -> Bool {
-  entry.split('+').any(digits => {
-    number(digits) is some(shaft) and shaft >= 10 and not threading.has(shaft)
-  })
+fn lacks_plus(shaft: Int, threading: [Int]) -> Bool {
+  shaft > max_one_digit and not threading.has(shaft)
 }
 
 // Returns each weft's treadles.
 fn read_treadling(line: Line, treadle_count: Int) -> List<Set<Int>> {
-  wefts = line.entries().map(entry => numbers(entry) else fail line.fault(:bad_treadle))
+  wefts = line.entries().map(entry => {
+    treadles = numbers(entry)
+    if treadles.has_bad { fail line.fault(:bad_treadle) }
+    treadles.good
+  })
+
   if thread_count(wefts.size) is none { fail line.fault(:weft_count) }
   if wefts.any(treadles => treadles.any(treadle => treadle > treadle_count)) {
     fail line.fault(:unknown_treadle)
@@ -166,10 +177,16 @@ fn Line.entries(self) -> List<Text> {
   closed_up.words().map(word => "{word}")
 }
 
+// The parts of an entry that are numbers from 1 to 24, and whether any part isn't.
+data Numbers { good: Set<Int> = Set(), has_bad: Bool = false }
+
 // Reads an entry such as 1+4.
-fn numbers(entry: Str) -> Set<Int>? {
-  var found = Set<Int>()
-  for digits in entry.split('+') { found.add(try number(digits)) }
+fn numbers(entry: Str) -> Numbers {
+  var found = Numbers {}
+  for digits in entry.split('+') {
+    if number(digits) is some(value) { found.good.add(value) } else { found.has_bad = true }
+  }
+
   found
 }
 

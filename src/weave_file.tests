@@ -162,7 +162,7 @@ test "a draft has 2 to 24 threads each way, and 1 to 24 treadles" {
 }
 
 test "a missing plus is named before any other fault in the tie-up or after it" {
-  treadles = each("12 23 34 14", "34 12", "13+x", "13" + " 1".repeat(24))
+  treadles = each("12 23 34 14", "34 12", "13+x", "x+13", "x 13", "13" + " 1".repeat(24))
   expect refusal(threading + "\ntie-up: {treadles}\ntreadling: 0\n") == "3 missing_plus"
 }
 
