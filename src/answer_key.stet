@@ -3,6 +3,7 @@ import markup
 import ./answers { Layer }
 import ./page
 import ./puzzle { Lesson, Puzzle }
+import ./puzzle_page
 import ./trays
 import ./weave { Crossing }
 
@@ -16,7 +17,7 @@ pub fn draw(lesson: Lesson, puzzles: [Puzzle]) -> Text {
     "Each row shows the swatch that lifts apart, and then its layers pulled away from each other. The loose layer is red.",
     answers.about_dots,
   ]
-  page.document(lesson, introduction, "Answer key", puzzles.map(row))
+  puzzle_page.draw(lesson, introduction, "Answer key", puzzles.map(row))
 }
 
 fn row(puzzle: Puzzle) -> Html {

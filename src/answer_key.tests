@@ -35,6 +35,6 @@ test "the longest lists stay inside their row" {
   puzzle = Puzzle(edit rng, :hard, each(Task.all), 12)
   svg = lists(answers.shown_layers(puzzle.separable, puzzle.layers), puzzle.repairs).into_text()
   for rest in svg.split_text(" y='").list()[1..] {
-    expect rest.cut('\'').0.to_int() is some(y) and y <= page.row_height - 8
+    expect rest.cut('\'').0.to_int() is some(y) and y <= puzzle_page.row_height - 8
   }
 }

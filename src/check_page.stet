@@ -41,7 +41,7 @@ pub fn draw(name: Str, findings: Findings) -> Text {
 
     """
   size = findings.weave.size
-  page.titled("{size.warps} × {size.wefts}", "Weave check", body)
+  page.document("{size.warps} × {size.wefts}", "Weave check", body)
 }
 
 // A file's name needn't have spaces, so this breaks it between any two characters.

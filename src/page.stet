@@ -1,6 +1,5 @@
 // The layout that all pages share.
 import markup
-import ./puzzle { Lesson }
 import ./ribbons
 import ./weave { Weave }
 
@@ -10,33 +9,13 @@ const title = "Will the Carpet Hold?"
 const width = 840
 const height = 1116
 pub const margin = 48
-const right = width - margin
-const header_height = 156
-pub const row_height = 308
+pub const right = width - margin
 
 // The room for labels above a swatch and to its left, in the units of its grid.
 const label_room = 24
 
-// Returns a whole SVG file. Each row is drawn from the left margin, under a rule.
-pub fn document(lesson: Lesson, introduction: [Str], corner: Str, rows: [Html]) -> Text {
-  var body = paragraph(margin, 106, 13, introduction)
-  for index, row in rows {
-    body.add("""
-      <g class='puzzle' transform='translate({margin} {header_height + index * row_height})'>
-      <line x2='{right - margin}' stroke='#b9b0a3'/>
-      <text y='36' font-size='28' font-weight='bold'>{index + 1}</text>
-      {row}</g>
-
-      """)
-  }
-
-  var details = "{lesson.level.name}, {lesson.size} × {lesson.size}, seed {lesson.seed}"
-  if lesson.task is some(task) { details.add(", all to {task.name}") }
-  titled(details, corner, body)
-}
-
 // Returns a whole SVG file, with the title above `body` and two lines in the top right corner.
-pub fn titled(details: Str, corner: Str, body: Html) -> Text {
+pub fn document(details: Str, corner: Str, body: Html) -> Text {
   svg: Html = """
     <svg xmlns='http://www.w3.org/2000/svg' width='189mm' height='251mm' viewBox='0 0 {width} {height}' font-family='Helvetica, Arial, sans-serif' fill='#2b2622'>
     <title>{title}</title>

@@ -2,6 +2,7 @@
 import markup
 import ./page
 import ./puzzle { Lesson, Puzzle }
+import ./puzzle_page
 import ./ribbons
 import ./weave { Weave }
 
@@ -13,7 +14,7 @@ pub fn draw(lesson: Lesson, puzzles: [Puzzle]) -> Text {
     "crossing with the remaining threads, so that it could be lifted clean off. To find it, pick a thread and imagine lifting it.",
     "Which threads lie on it and have to come too? Which lie on those?",
   ]
-  page.document(lesson, introduction, "Name ________________________", puzzles.map(row))
+  puzzle_page.draw(lesson, introduction, "Name ________________________", puzzles.map(row))
 }
 
 fn row(puzzle: Puzzle) -> Html {
