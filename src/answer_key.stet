@@ -29,7 +29,7 @@ fn row(puzzle: Puzzle) -> Html {
     <text x='28' y='53' font-size='13'>The task was to {puzzle.task.name} {target}</text>
     {page.figure(swatch, answers.marked(swatch, layers, puzzle.repairs), -6, 60, 240)}
     {lists(layers, puzzle.repairs)}
-    {answers.pulled_apart(swatch, layers, stack)}
+    {trays.draw(swatch, layers, stack)}
     """
 }
 

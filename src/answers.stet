@@ -1,9 +1,9 @@
-// How a weave that lifts apart is explained: by colors, dots, lists and trays.
+// How a weave that lifts apart is explained: by colors, dots and lists. trays.stet draws the
+// same layers pulled apart.
 import markup
 import ./lifting { Group }
 import ./page
 import ./ribbons { Dye }
-import ./trays
 import ./weave { Crossing, Thread, Weave }
 
 // These go from dark to light, so that a gray print still tells them apart.
@@ -13,11 +13,11 @@ table Tier | title: Str     | warp: Str | weft: Str {
   bottom   | "Bottom layer" | "#a9cbe2" | "#d9e7ef"
 }
 
-fn Tier.dye(self) -> Dye { Dye { warp: @warp, weft: @weft } }
-
 // One layer as a page shows it, with its threads in the order of their labels. One that stands for
 // several layers has a caption that says so.
-pub type Layer { tier: Tier, threads: List<Thread>, caption: Text? }
+pub type Layer { tier: Tier, pub readonly threads: List<Thread>, pub readonly caption: Text? }
+
+pub fn Layer.dye(self) -> Dye { Dye { warp: @tier.warp, weft: @tier.weft } }
 
 pub const about_dots = "A dot marks each repair: swap over and under at any one of them, and the swatch holds together. No other crossing will do."
 
@@ -46,7 +46,7 @@ pub fn marked(swatch: Weave, layers: [Layer], repairs: [Crossing]) -> Html {
 fn color_of(layers: [Layer], thread: Thread) -> Text {
   layer =
     layers.first_where(layer => layer.threads.has(thread)) else panic("every thread is in a layer")
-  layer.tier.dye().color_of(thread)
+  layer.dye().color_of(thread)
 }
 
 pub fn dot(crossing: Crossing) -> Html {
@@ -100,14 +100,4 @@ fn listing(x: Int, y: Int, heading: Str, lines: [Text]) -> Html {
     {page.paragraph(x, y + 16, 11, lines.map(line => line[..]))}</g>
 
     """
-}
-
-pub fn pulled_apart(swatch: Weave, layers: [Layer], area: trays.Area) -> Html {
-  loads = layers.map(layer => trays.Load {
-    threads: layer.threads,
-    dye: layer.tier.dye(),
-    caption: layer.caption,
-  })
-
-  trays.draw(swatch, loads, area)
 }

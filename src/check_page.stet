@@ -85,6 +85,6 @@ fn lifting_apart(swatch: Weave, parts: Separation, strays: [Thread]) -> Html {
     {page.figure(swatch, answers.marked(swatch, layers, parts.repairs), 0, pictures_y, marked_side)}
     {lists}
     {answers.repair_list(parts.repairs, 0, max(repairs_y, lists_y), repairs_per_line)}
-    {answers.pulled_apart(swatch, layers, stack)}
+    {trays.draw(swatch, layers, stack)}
     """
 }

@@ -1,11 +1,9 @@
 // Draws a weave's layers one above another, each on a tilted tray.
 import markup
+import ./answers { Layer }
 import ./page
-import ./ribbons { Dye }
+import ./ribbons
 import ./weave { Thread, Weave }
-
-// What lies on one tray. A caption goes below it, where only the last tray has room.
-pub data Load { threads: List<Thread>, dye: Dye, caption: Text? }
 
 // The part of the page that the trays fill.
 pub data Area { x: Int, y: Int, width: Int, height: Int }
@@ -25,11 +23,11 @@ const side_margin = 22
 data Tray { x: Int, y: Int, width: Int, depth: Int }
 
 // Draws the trays from the top down, with posts to line up their corners.
-pub fn draw(swatch: Weave, loads: [Load], area: Area) -> Html {
-  step = (area.height + gap) / loads.size
+pub fn draw(swatch: Weave, layers: [Layer], area: Area) -> Html {
+  step = (area.height + gap) / layers.size
   depth = step - gap
   width = area.width - lean
-  rise = step * (loads.size - 1)
+  rise = step * (layers.size - 1)
 
   var parts = List<Html>()
   for (x, y) in [(lean, 0), (area.width, 0), (0, depth), (width, depth)] {
@@ -38,19 +36,22 @@ pub fn draw(swatch: Weave, loads: [Load], area: Area) -> Html {
     )
   }
 
-  for index, load in loads {
+  for index, layer in layers {
     tray = Tray { x: area.x + lean, y: area.y + index * step, width, depth }
-    parts.push(tray.draw(swatch, load))
+    parts.push(tray.draw(swatch, layer))
   }
 
   Html.join(parts)
 }
 
-fn Tray.draw(self, swatch: Weave, load: Load) -> Html {
+fn Tray.draw(self, swatch: Weave, layer: Layer) -> Html {
   surface = Tilt { x: F64(@x), y: F64(@y), across: 1.0, down: 1.0, slope: F64(lean) / F64(@depth) }
   cloth = @cloth_tilt(surface, swatch)
-  drawing = ribbons.draw(swatch, load.threads, thread => load.dye.color_of(thread))
-  caption: Html = match load.caption {
+  dye = layer.dye()
+  drawing = ribbons.draw(swatch, layer.threads, thread => dye.color_of(thread))
+
+  // A caption goes below its tray. Only the last tray has room, and only its layer has one.
+  caption: Html = match layer.caption {
     none => ""
     some(text) => page.paragraph(@x - lean, @y + @depth + 15, 13, [text])
   }
@@ -60,7 +61,7 @@ fn Tray.draw(self, swatch: Weave, load: Load) -> Html {
     <rect transform='{surface.matrix()}' width='{@width}' height='{@depth}' fill='#f6f2ea' fill-opacity='0.85' stroke='#b9b0a3' stroke-width='0.6'/>
     <g class='cloth' transform='{cloth.matrix()}'>
     {drawing}</g>
-    {labels(swatch, load.threads, cloth)}{caption}</g>
+    {labels(swatch, layer.threads, cloth)}{caption}</g>
 
     """
 }
