@@ -37,5 +37,5 @@ fn row(puzzle: Puzzle) -> Html {
 fn lists(layers: [Layer], repairs: [Crossing]) -> Html {
   var y = 36
   threads = answers.layer_lists(layers, text_x, edit y)
-  Html.join([threads, answers.repair_list(repairs, text_x, y, repairs_per_line)])
+  Html.join([threads, answers.repair_list(repairs, repairs_per_line, text_x, edit y)])
 }

@@ -55,7 +55,8 @@ pub fn dot(crossing: Crossing) -> Html {
   "<circle cx='{x}' cy='{y}' r='3.4' fill='#fff' stroke='#2b2622' stroke-width='1.1'/>\n"
 }
 
-// Lists the threads of each layer, and moves y down to where another heading could go.
+// Lists the threads of each layer. Like every list here, it starts at y, and moves y down to where
+// another heading could go.
 pub fn layer_lists(layers: [Layer], x: Int, edit y: Int) -> Html {
   var parts = List<Html>()
   for layer in layers {
@@ -66,23 +67,19 @@ pub fn layer_lists(layers: [Layer], x: Int, edit y: Int) -> Html {
   Html.join(parts)
 }
 
-// Gives the warps one line and the wefts another, and moves y down past them.
+// Gives the warps one line and the wefts another.
 pub fn thread_list(heading: Str, threads: [Thread], x: Int, edit y: Int) -> Html {
   warps = threads.filter(thread => thread is :warp(_)).map(thread => thread.label())
   wefts = threads.filter(thread => thread is :weft(_)).map(thread => thread.label())
   lines = [warps, wefts].filter(labels => not labels.is_empty()).map(labels => labels.join(" "))
-  list = listing(x, y, heading, lines)
-  y += 25 + 15 * lines.size
-  list
+  listing(heading, lines, x, edit y)
 }
 
-pub fn repair_list(repairs: [Crossing], x: Int, y: Int, per_line: Int) -> Html {
+pub fn repair_list(repairs: [Crossing], per_line: Int, x: Int, edit y: Int) -> Html {
   labels = repairs.map(crossing => crossing.label())
   lines = labels.chunks(per_line).map(line => line.join(" "))
-  """
-    <circle cx='{x + 6}' cy='{y - 5}' r='4.5' fill='#fff' stroke='#2b2622'/>
-    {listing(x, y, repairs_heading(repairs.size), lines)}
-    """
+  legend: Html = "<circle cx='{x + 6}' cy='{y - 5}' r='4.5' fill='#fff' stroke='#2b2622'/>\n"
+  Html.join([legend, listing(repairs_heading(repairs.size), lines, x, edit y)])
 }
 
 fn repairs_heading(count: Int) -> Text {
@@ -93,11 +90,13 @@ fn repairs_heading(count: Int) -> Text {
   }
 }
 
-fn listing(x: Int, y: Int, heading: Str, lines: [Text]) -> Html {
-  """
+fn listing(heading: Str, lines: [Text], x: Int, edit y: Int) -> Html {
+  list: Html = """
     <g class='listing' word-spacing='2'>
     <text x='{x + 18}' y='{y}' font-size='13' font-weight='bold'>{heading}</text>
     {page.paragraph(x, y + 16, 11, lines.map(line => line[..]))}</g>
 
     """
+  y += 25 + 15 * lines.size
+  list
 }

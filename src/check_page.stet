@@ -80,11 +80,13 @@ fn lifting_apart(swatch: Weave, parts: Separation, strays: [Thread]) -> Html {
 
   // The strays may push the repairs down. There's room, since a weave with strays has fewer
   // repairs.
+  lists_y = max(lists_y, repairs_y)
+  repair_list = answers.repair_list(parts.repairs, repairs_per_line, 0, edit lists_y)
   """
     {page.paragraph(0, 22, 13, introduction)}
     {page.figure(swatch, answers.marked(swatch, layers, parts.repairs), 0, pictures_y, marked_side)}
     {lists}
-    {answers.repair_list(parts.repairs, 0, max(repairs_y, lists_y), repairs_per_line)}
+    {repair_list}
     {trays.draw(swatch, layers, stack)}
     """
 }
