@@ -8,6 +8,24 @@ import ./weave { Weave }
 
 const swatch_side = 264
 
+// The parts of a row's directions, in lines that fit beside the swatches.
+const color_loose: List<Str> = ["Color every thread of its", "loose layer."]
+
+const color_top: List<Str> = [
+  "Color every thread of its",
+  "top layer only: the smallest",
+  "group that lifts off.",
+]
+
+const mend: List<Str> = [
+  "Circle one crossing where",
+  "swapping over and under",
+  "would make it all hold.",
+]
+
+const warning: List<Str> = ["Take care: it may have", "more than two layers."]
+const blanks: List<Str> = ["", "Letter ____ Number ____"]
+
 pub fn draw(lesson: Lesson, puzzles: [Puzzle]) -> Text {
   introduction: [Str] = [
     "In each pair, one swatch holds together. The other has a loose layer: a group of threads that lies on top at every",
@@ -29,27 +47,24 @@ fn instructions(puzzle: Puzzle) -> Html {
     :mend => "Mend it"
   }
 
-  var details: List<Str> = match puzzle.task {
-    :color if puzzle.asks_for_top_layer() => [
-      "Color every thread of its",
-      "top layer only: the smallest",
-      "group that lifts off.",
-    ]
-    :color => ["Color every thread of its", "loose layer."]
-    :mend => ["Circle one crossing where", "swapping over and under", "would make it all hold."]
-  }
-
-  if puzzle.asks_for_top_layer() or (puzzle.task == :mend and puzzle.level == :hard) {
-    details.extend(["Take care: it may have", "more than two layers."])
-  }
-
-  if puzzle.task == :mend { details.extend(["", "Letter ____ Number ____"]) }
-
   """
     <text x='28' y='36' font-size='17' font-weight='bold'>{heading}</text>
     {page.paragraph(0, 66, 13, ["Check the box under the", "swatch that lifts apart."])}
-    {page.paragraph(0, 112, 13, details)}
+    {page.paragraph(0, 112, 13, directions(puzzle))}
     """
+}
+
+// Returns the lines that set a row's task.
+fn directions(puzzle: Puzzle) -> List<Str> {
+  match puzzle.task {
+    :color if puzzle.asks_for_top_layer() => color_top + warning
+    :color => color_loose
+
+    // Only a hard sheet has three layers, and that changes where the repairs are. Every hard row to
+    // mend warns of it, even one with two, so that the warning doesn't give away which row it is.
+    :mend if puzzle.level == :hard => mend + warning + blanks
+    :mend => mend + blanks
+  }
 }
 
 // Draws a swatch with a box to check below it.
