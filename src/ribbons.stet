@@ -27,6 +27,12 @@ pub const gradients: Html = embed "gradients.svg"
 // A part of a thread, measured along it.
 data Stretch { from: Int, to: Int }
 
+// What a rectangle is for. Its name is its class in the SVG.
+table Coat | outline: Str {
+  ribbon   | "#3a332c"
+  shading  | "none"
+}
+
 pub fn middle(position: Position) -> Int { position * pitch + pitch / 2 }
 
 // Draws these threads as if the others had been taken away. Only what can be seen from above is
@@ -61,7 +67,7 @@ fn piece(thread: Thread, visible: Stretch, whole: Stretch, color: Str) -> Html {
   shadow = min(shadow_length, to - from)
   direction = if thread is :warp(_) { "warp" } else { "weft" }
 
-  var parts = rectangle(thread, visible, "ribbon", color)
+  var parts = rectangle(thread, visible, :ribbon, color)
   parts.add(shading(thread, visible, "{direction}-sheen"))
   if from != whole.from {
     parts.add(shading(thread, Stretch { from, to: from + shadow }, "{direction}-rising"))
@@ -75,18 +81,17 @@ fn piece(thread: Thread, visible: Stretch, whole: Stretch, color: Str) -> Html {
 }
 
 fn shading(thread: Thread, stretch: Stretch, gradient: Str) -> Html {
-  rectangle(thread, stretch, "shading", "url(#{gradient})")
+  rectangle(thread, stretch, :shading, "url(#{gradient})")
 }
 
-fn rectangle(thread: Thread, stretch: Stretch, class: Str, fill: Str) -> Html {
+fn rectangle(thread: Thread, stretch: Stretch, coat: Coat, fill: Str) -> Html {
   length = stretch.to - stretch.from
   (x, y, width, height) = match thread {
     :warp(column) => (middle(column) - half_width, stretch.from, 2 * half_width, length)
     :weft(row) => (stretch.from, middle(row) - half_width, length, 2 * half_width)
   }
 
-  outline = if class == "ribbon" { "#3a332c" } else { "none" }
-  "<rect class='{class}' x='{x}' y='{y}' width='{width}' height='{height}' fill='{fill}' stroke='{outline}' stroke-width='0.7'/>\n"
+  "<rect class='{coat.name}' x='{x}' y='{y}' width='{width}' height='{height}' fill='{fill}' stroke='{coat.outline}' stroke-width='0.7'/>\n"
 }
 
 // Writes each warp's letter above it, and each weft's number to its left.
