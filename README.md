@@ -118,7 +118,7 @@ It's proved that no pair can skip this check, and that in one that passes:
 - On a hard sheet, each thread of both swatches goes both over and under.
 
 ## What's only tested
-- That the pages show those weaves and answers. test/pages.py, which needs Python 3.10 or later, solves
+- That the pages show those weaves and answers. test/sheets.py, which needs Python 3.10 or later, solves
   sheets of each level, size and task from the drawn ribbons alone. By where each mark lands on the
   page, it checks the top corner, that the directions leave one way to color, and the key's tasks, sides,
   lists, dots, colors and order of layers. It checks that each line of text fits, in Helvetica or Arial,

@@ -11,9 +11,10 @@ import string
 import subprocess
 
 import layout
-import pages
-from layout import Box, downward
-from pages import Picture, loose_groups, other, own, read_listing, texts
+from layout import Box, downward, own, texts
+from page_checks import check_colors, check_labels, check_lines_fit
+from pictures import Picture, read_listing
+from solver import layers_of, repairs_of, threads_of
 
 
 def weave(warps, wefts, is_warp_on_top):
@@ -23,26 +24,6 @@ def weave(warps, wefts, is_warp_on_top):
         for column, warp in enumerate(string.ascii_uppercase[:warps])
         for row in range(wefts)
     }
-
-
-def threads_of(top):
-    return [list(dict.fromkeys(names)) for names in zip(*top)]
-
-
-def layers_of(top):
-    """Keeps taking off the smallest group that nothing holds down, and of those the earliest."""
-    warps, wefts = threads_of(top)
-    left, groups, layers = warps + wefts, loose_groups(top), []
-    while left:
-        choices = [[name for name in left if name in group] for group in groups] + [left]
-        layer = min(filter(None, choices), key=lambda names: (len(names), left.index(names[0])))
-        layers.append(layer)
-        left = [name for name in left if name not in layer]
-    return layers
-
-
-def repairs_of(top):
-    return ["".join(at) for at in top if not loose_groups({**top, at: other(at, top[at])})]
 
 
 def numbered(patterns):
@@ -99,7 +80,7 @@ def check_explanation(findings, solved, layers, repairs):
         assert heading == title and sorted(names) == sorted(layer) == sorted(tray.threads)
         assert tray.top.items() <= solved.top.items()
         assert [text.text for text in own(tray.figure, "text") if not text.get("class")] == caption
-    pages.check_colors(solved, trays, downward(own(findings, "rect")))
+    check_colors(solved, trays, downward(own(findings, "rect")))
 
     count = len(repairs)
     heading = {0: "No repairs", 1: "The only repair"}.get(count, f"All {count} repairs")
@@ -110,8 +91,8 @@ def check_explanation(findings, solved, layers, repairs):
 def check_page(path, name, verdict, top, layers, repairs):
     page = layout.read(path)
     assert Box(*map(float, page.get("viewBox").split())).contains(page.box)
-    pages.check_lines_fit(page)
-    pages.check_labels(page)
+    check_lines_fit(page)
+    check_labels(page)
     [heading], [findings] = page.find("g", "name"), page.find("g", "findings")
     assert "".join(texts(heading)) == name and texts(findings)[0] == verdict
     for first, second in itertools.combinations(own(findings, "g"), 2):

@@ -137,5 +137,14 @@ def rightward(marks):
     return sorted(marks, key=lambda mark: mark.box.left)
 
 
+def own(parent, tag):
+    return [mark for mark in parent.children if mark.tag == tag]
+
+
+def texts(parent):
+    """Returns the lines of text in reading order, apart from those in nested groups."""
+    return [text.text for text in downward(own(parent, "text"))]
+
+
 def read(path):
     return Mark(xml.parse(path).getroot())

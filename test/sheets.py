@@ -9,7 +9,10 @@ import os
 import subprocess
 
 import layout
-from layout import Box, downward, rightward
+from layout import Box, downward, own, rightward, texts
+from page_checks import check_colors, check_labels, check_lines_fit
+from pictures import Picture, read_listing
+from solver import smallest_loose_groups, other
 
 TOP_LAYER = "Color every thread of its top layer only: the smallest group that lifts off."
 DIRECTIONS = {
@@ -17,74 +20,6 @@ DIRECTIONS = {
     TOP_LAYER: "Color it",
     "Circle one crossing where swapping over and under would make it all hold.": "Mend it",
 }
-
-
-def own(parent, tag):
-    return [mark for mark in parent.children if mark.tag == tag]
-
-
-def texts(parent):
-    """Returns the lines of text in reading order, apart from those in nested groups."""
-    return [text.text for text in downward(own(parent, "text"))]
-
-
-class Picture:
-    """The threads that a picture labels, and the one on top at each of their crossings."""
-
-    def __init__(self, figure):
-        self.figure = figure
-        # A tray's ribbons are tilted and its labels aren't, so they're read in the ribbons' grid.
-        [cloth] = figure.find("g", "cloth") or [figure]
-        labels = figure.find("text", "label")
-        places = {label.text: cloth.from_page(*label.letters_middle()) for label in labels}
-        self.columns = {name: x for name, (x, _) in places.items() if name.isalpha()}
-        self.rows = {name: y for name, (_, y) in places.items() if name.isdigit()}
-        self.threads = set(self.columns) | set(self.rows)
-        assert len(self.threads) == len(labels)
-        self.ribbons = figure.find("rect", "ribbon")
-        self.top, self.fill = {}, {}
-        for warp, weft in itertools.product(self.columns, self.rows):
-            [ribbon] = [r for r in self.ribbons if self.covers(r, warp, weft)]
-            width, height = ribbon.numbers("width", "height")
-            self.top[warp, weft] = warp if height > width else weft
-            self.fill[warp, weft] = ribbon.get("fill")
-
-        # The marks can be compared as they're written, since all are moved to the page alike.
-        assert all(mark.matrix == cloth.matrix for mark in cloth.descendants())
-        across, tilt, _, down, _, _ = cloth.matrix
-        assert across > 0 and down > 0 and tilt == 0, "a picture is mirrored or turned"
-        assert sorted(self.columns, key=self.columns.get) == sorted(self.columns)
-        assert sorted(self.rows, key=self.rows.get) == sorted(self.rows, key=int)
-
-    def covers(self, ribbon, warp, weft):
-        x, y, width, height = ribbon.numbers("x", "y", "width", "height")
-        return x < self.columns[warp] < x + width and y < self.rows[weft] < y + height
-
-    def crossing_under(self, dot):
-        x, y, radius = dot.numbers("cx", "cy", "r")
-        [warp] = [name for name, at in self.columns.items() if abs(at - x) <= radius]
-        [weft] = [name for name, at in self.rows.items() if abs(at - y) <= radius]
-        return warp + weft
-
-    def colors(self):
-        """Returns the thread and the color that show at each crossing."""
-        return [(self.top[at], fill) for at, fill in self.fill.items()]
-
-
-def other(crossing, thread):
-    return crossing[1] if thread == crossing[0] else crossing[0]
-
-
-def loose_groups(top):
-    """Returns the smallest loose group around each thread that is in one."""
-    threads = {thread for crossing in top for thread in crossing}
-    above = {thread: {thread} for thread in threads}
-    for crossing, thread in top.items():
-        above[other(crossing, thread)].add(thread)
-    for via, thread in itertools.product(threads, threads):
-        if via in above[thread]:
-            above[thread] |= above[via]
-    return {frozenset(group) for group in above.values() if group != threads}
 
 
 def read_pair(question):
@@ -127,7 +62,7 @@ def check_repairs(solved, listing):
     repairs = sorted(
         "".join(at)
         for at, thread in solved.top.items()
-        if not loose_groups({**solved.top, at: other(at, thread)})
+        if not smallest_loose_groups({**solved.top, at: other(at, thread)})
     )
     heading, names = read_listing(listing)
     assert repairs and sorted(names) == repairs and heading == f"All {len(repairs)} repairs"
@@ -148,34 +83,13 @@ def check_layers(solved, layers, listings):
 
     assert sum(len(layer.threads) for layer in layers) == len(solved.threads)
     lifted = list(itertools.accumulate((frozenset(l.threads) for l in layers), frozenset.union))
-    assert lifted[-1] == solved.threads and set(lifted[:-1]) == loose_groups(solved.top)
-
-
-def check_colors(solved, layers, legends):
-    """Each layer has colors of its own, on its tray, in the swatch and beside its list."""
-    palettes = [{ribbon.get("fill") for ribbon in layer.ribbons} for layer in layers]
-    for layer, palette, legend in zip(layers, palettes, legends, strict=True):
-        assert all((fill in palette) == (name in layer.threads) for name, fill in solved.colors())
-        assert all(is_red(fill) == (layer is layers[0]) for fill in palette)
-        assert is_red(legend.get("fill")) == (layer is layers[0])
-        # A legend has the color of the warps, which a lone weft's layer doesn't show.
-        assert legend.get("fill") in palette or not layer.columns
-
-
-def is_red(color):
-    red, green, blue = bytes.fromhex(color[1:])
-    return red > 1.5 * max(green, blue)
-
-
-def read_listing(listing):
-    heading, *lines = texts(listing)
-    return heading, " ".join(lines).split()
+    assert lifted[-1] == solved.threads and set(lifted[:-1]) == smallest_loose_groups(solved.top)
 
 
 def check_puzzle(question, answer, level, size, layer_count):
     pair = read_pair(question)
     check_pair(pair, level, size)
-    [(side, swatch)] = [(side, each) for side, each in pair.items() if loose_groups(each.top)]
+    [(side, swatch)] = [(side, each) for side, each in pair.items() if smallest_loose_groups(each.top)]
     task = read_task(question)
     directions = " ".join(texts(question))
     asks_for_top = TOP_LAYER in directions
@@ -186,7 +100,7 @@ def check_puzzle(question, answer, level, size, layer_count):
     warns = "it may have more than two layers" in directions
     assert warns == (asks_for_top or (level, task) == ("hard", "Mend it"))
     if task == "Color it":
-        right = loose_groups(swatch.top)
+        right = smallest_loose_groups(swatch.top)
         if asks_for_top:
             right = [group for group in right if len(group) == min(map(len, right))]
         assert len(right) == 1, "there's more than one right answer"
@@ -238,40 +152,6 @@ def is_legend(mark, group):
     return group.get("class") == "listing" and mark.box.top < group.box.top < mark.box.bottom
 
 
-def check_lines_fit(page):
-    """Each line of text stays on the page, and clear of the other lines and the pictures."""
-    paper = Box(*map(float, page.get("viewBox").split()))
-    surfaces = [surface for tray in page.find("g", "layer") for surface in own(tray, "rect")]
-    pictures = [mark.box for mark in page.find("g", "swatch") + surfaces]
-    lines = [mark for mark in page.find("text") if mark.text and mark.get("class") != "label"]
-    boxes = [line.letters_box() for line in lines]
-    for at, (line, box) in enumerate(zip(lines, boxes)):
-        assert paper.contains(box), f"{line.text!r} runs off the page"
-        assert not any(map(box.overlaps, pictures + boxes[:at])), f"{line.text!r} runs into a mark"
-
-
-def check_labels(page):
-    """Each label is upright, large enough to read, and clear of the others and of the ribbons."""
-    labels = page.find("text", "label")
-    for label in labels:
-        across, tilt, slant, down, _, _ = label.matrix
-        assert across == down and tilt == slant == 0, f"{label.text} is squashed or slanted"
-        assert down * float(label.get("font-size")) >= 9.5, f"{label.text} is too small"
-    for first, second in itertools.combinations([label.letters_box() for label in labels], 2):
-        assert not first.overlaps(second), "two labels overlap"
-
-    for tray in page.find("g", "layer"):
-        [surface], [cloth] = own(tray, "rect"), own(tray, "g")
-        edges = Box.around(surface.corners())
-        ribbons = [Box.around(ribbon.corners()) for ribbon in cloth.find("rect", "ribbon")]
-        for label in tray.find("text", "label"):
-            left, top, right, bottom = label.letters_box()
-            corners = list(itertools.product([left, right], [top, bottom]))
-            assert edges.contains(Box.around([surface.from_page(*at) for at in corners]))
-            in_grid = Box.around([cloth.from_page(*at) for at in corners])
-            assert not any(map(in_grid.overlaps, ribbons)), f"{label.text} is on a ribbon"
-
-
 def check_gradients(page):
     """A browser draws nothing, and says nothing, for a fill that the page doesn't define."""
     used = {mark.get("fill") for mark in page.find("rect", "shading")}
@@ -310,9 +190,8 @@ def check_tasks(level, size, seed):
         assert check_run(level, size, seed, task) == usual, "a task changed the swatches"
 
 
-if __name__ == "__main__":
-    for level in ["easy", "medium", "hard"]:
-        for size in range(6, 13):
-            check_tasks(level, size, seed=size)
-    check_tasks("hard", 12, seed=2**64 - 1)
-    check_tasks("medium", 12, seed=2**64 - 1)  # This has the longest line in the corner.
+for level in ["easy", "medium", "hard"]:
+    for size in range(6, 13):
+        check_tasks(level, size, seed=size)
+check_tasks("hard", 12, seed=2**64 - 1)
+check_tasks("medium", 12, seed=2**64 - 1)  # This has the longest line in the corner.
