@@ -11,9 +11,9 @@ import string
 import subprocess
 
 import layout
-from layout import Box, downward, own, texts
-from page_checks import check_colors, check_labels, check_lines_fit
-from pictures import Picture, read_listing
+from layout import own, texts
+from page_checks import check_answers, check_legible
+from pictures import Picture
 from solver import layers_of, repairs_of, threads_of
 
 
@@ -58,41 +58,9 @@ def run(name, lines):
     return output.splitlines()
 
 
-def check_explanation(findings, solved, layers, repairs):
-    """Checks the colors, dots, lists and trays of a weave that lifts apart."""
-    *lists, repair_list = downward(findings.find("g", "listing"))
-    warps, wefts = threads_of(solved.top)
-    strays = [name for name in sorted(warps) + sorted(wefts, key=int) if [name] in layers]
-    if strays:
-        assert read_listing(lists.pop()) == ("Stray threads", strays)
-
-    titles = ["Loose layer", "Middle layer"][: len(layers) - 1] + ["Bottom layer"]
-    captions = [[] for _ in titles]
-    if len(layers) > 3:
-        titles[2] = f"All the rest: layers 3 to {len(layers)}"
-        captions[2] = [titles[2]]
-        layers = [*layers[:2], sum(layers[2:], [])]
-
-    trays = [Picture(tray) for tray in downward(findings.find("g", "layer"))]
-    shown = zip(layers, titles, captions, lists, trays, strict=True)
-    for layer, title, caption, listing, tray in shown:
-        heading, names = read_listing(listing)
-        assert heading == title and sorted(names) == sorted(layer) == sorted(tray.threads)
-        assert tray.top.items() <= solved.top.items()
-        assert [text.text for text in own(tray.figure, "text") if not text.get("class")] == caption
-    check_colors(solved, trays, downward(own(findings, "rect")))
-
-    count = len(repairs)
-    heading = {0: "No repairs", 1: "The only repair"}.get(count, f"All {count} repairs")
-    assert read_listing(repair_list) == (heading, repairs)
-    assert [solved.crossing_under(dot) for dot in solved.figure.find("circle")] == repairs
-
-
 def check_page(path, name, verdict, top, layers, repairs):
     page = layout.read(path)
-    assert Box(*map(float, page.get("viewBox").split())).contains(page.box)
-    check_lines_fit(page)
-    check_labels(page)
+    check_legible(page)
     [heading], [findings] = page.find("g", "name"), page.find("g", "findings")
     assert "".join(texts(heading)) == name and texts(findings)[0] == verdict
     for first, second in itertools.combinations(own(findings, "g"), 2):
@@ -101,7 +69,9 @@ def check_page(path, name, verdict, top, layers, repairs):
     [solved] = map(Picture, findings.find("g", "swatch"))
     assert solved.top == top
     if len(layers) > 1:
-        check_explanation(findings, solved, layers, repairs)
+        warps, wefts = threads_of(top)
+        strays = [thread for thread in warps + wefts if [thread] in layers]
+        check_answers(findings, solved, layers, repairs, strays)
     else:
         assert own(findings, "g") == [solved.figure] and not page.find("circle")
 

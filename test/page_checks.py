@@ -1,12 +1,20 @@
-"""What has to hold of a sheet, a key and a check's page alike."""
+"""The checks of a page that sheets.py and checks.py share."""
 import itertools
 
-from layout import Box, own
+from layout import Box, downward, own
+from pictures import Picture, read_listing
 
 
-def check_lines_fit(page):
-    """Each line of text stays on the page, and clear of the other lines and the pictures."""
+def check_legible(page):
+    """Everything is on the paper, and every line and label can be read."""
     paper = Box(*map(float, page.get("viewBox").split()))
+    assert paper.contains(page.box), "something is off the page"
+    check_lines_fit(page, paper)
+    check_labels(page)
+
+
+def check_lines_fit(page, paper):
+    """Each line of text stays on the page, and clear of the other lines and the pictures."""
     surfaces = [surface for tray in page.find("g", "layer") for surface in own(tray, "rect")]
     pictures = [mark.box for mark in page.find("g", "swatch") + surfaces]
     lines = [mark for mark in page.find("text") if mark.text and mark.get("class") != "label"]
@@ -38,15 +46,56 @@ def check_labels(page):
             assert not any(map(in_grid.overlaps, ribbons)), f"{label.text} is on a ribbon"
 
 
-def check_colors(solved, layers, legends):
+def check_answers(parent, solved, layers, repairs, strays=()):
+    """Checks the lists, trays, colors and dots that explain a picture which lifts apart."""
+    *listings, repair_listing = downward(parent.find("g", "listing"))
+    if strays:
+        assert read_listing(listings.pop()) == ("Stray threads", strays)
+
+    trays = [Picture(tray) for tray in downward(parent.find("g", "layer"))]
+    check_layers(solved, layers, trays, listings)
+    check_colors(solved, trays, downward(own(parent, "rect")))
+    check_repairs(solved, repairs, repair_listing)
+
+
+def check_layers(solved, layers, trays, listings):
+    """Checks the trays and the lists from the top down. The third holds any further layers."""
+    titles = ["Loose layer", "Middle layer"][: len(layers) - 1] + ["Bottom layer"]
+    captions = [[] for _ in titles]
+    if len(layers) > 3:
+        titles[2] = f"All the rest: layers 3 to {len(layers)}"
+        captions[2] = [titles[2]]
+        layers = [*layers[:2], sum(layers[2:], [])]
+
+    shown = zip(layers, titles, captions, listings, trays, strict=True)
+    for layer, title, caption, listing, tray in shown:
+        heading, names = read_listing(listing)
+        assert heading == title and sorted(names) == sorted(layer) == sorted(tray.threads)
+        assert tray.top.items() <= solved.top.items()
+        assert [text.text for text in own(tray.figure, "text") if not text.get("class")] == caption
+
+
+def check_repairs(solved, repairs, listing):
+    count = len(repairs)
+    heading = {0: "No repairs", 1: "The only repair"}.get(count, f"All {count} repairs")
+    assert read_listing(listing) == (heading, repairs)
+
+    dots = solved.figure.find("circle")
+    assert [solved.crossing_under(dot) for dot in dots] == repairs
+    order = solved.figure.children.index
+    last_ribbon = max(map(order, solved.ribbons))
+    assert all(order(dot) > last_ribbon for dot in dots), "a ribbon hides a dot"
+
+
+def check_colors(solved, trays, legends):
     """Each layer has colors of its own, on its tray, in the swatch and beside its list."""
-    palettes = [{ribbon.get("fill") for ribbon in layer.ribbons} for layer in layers]
-    for layer, palette, legend in zip(layers, palettes, legends, strict=True):
-        assert all((fill in palette) == (name in layer.threads) for name, fill in solved.colors())
-        assert all(is_red(fill) == (layer is layers[0]) for fill in palette)
-        assert is_red(legend.get("fill")) == (layer is layers[0])
+    palettes = [{ribbon.get("fill") for ribbon in tray.ribbons} for tray in trays]
+    for tray, palette, legend in zip(trays, palettes, legends, strict=True):
+        assert all((fill in palette) == (name in tray.threads) for name, fill in solved.colors())
+        assert all(is_red(fill) == (tray is trays[0]) for fill in palette)
+        assert is_red(legend.get("fill")) == (tray is trays[0])
         # A legend has the color of the warps, which a lone weft's layer doesn't show.
-        assert legend.get("fill") in palette or not layer.columns
+        assert legend.get("fill") in palette or not tray.columns
 
 
 def is_red(color):

@@ -9,10 +9,10 @@ import os
 import subprocess
 
 import layout
-from layout import Box, downward, own, rightward, texts
-from page_checks import check_colors, check_labels, check_lines_fit
-from pictures import Picture, read_listing
-from solver import smallest_loose_groups, other
+from layout import downward, own, rightward, texts
+from page_checks import check_answers, check_legible
+from pictures import Picture
+from solver import layers_of, other, repairs_of, smallest_loose_groups
 
 TOP_LAYER = "Color every thread of its top layer only: the smallest group that lifts off."
 DIRECTIONS = {
@@ -58,38 +58,11 @@ def check_pair(pair, level, size):
     assert kinds == {"ribbon", "shading", "label"}
 
 
-def check_repairs(solved, listing):
-    repairs = sorted(
-        "".join(at)
-        for at, thread in solved.top.items()
-        if not smallest_loose_groups({**solved.top, at: other(at, thread)})
-    )
-    heading, names = read_listing(listing)
-    assert repairs and sorted(names) == repairs and heading == f"All {len(repairs)} repairs"
-
-    dots = solved.figure.find("circle")
-    assert sorted(solved.crossing_under(dot) for dot in dots) == repairs
-    order = solved.figure.children.index
-    assert min(map(order, dots)) > max(map(order, solved.ribbons)), "a ribbon hides a dot"
-
-
-def check_layers(solved, layers, listings):
-    """Checks the trays and the lists, both from the top down, against the swatch."""
-    titles = ["Loose layer", *["Middle layer"] * (len(layers) - 2), "Bottom layer"]
-    for layer, title, listing in zip(layers, titles, listings, strict=True):
-        heading, names = read_listing(listing)
-        assert heading == title and sorted(names) == sorted(layer.threads)
-        assert layer.top.items() <= solved.top.items()
-
-    assert sum(len(layer.threads) for layer in layers) == len(solved.threads)
-    lifted = list(itertools.accumulate((frozenset(l.threads) for l in layers), frozenset.union))
-    assert lifted[-1] == solved.threads and set(lifted[:-1]) == smallest_loose_groups(solved.top)
-
-
 def check_puzzle(question, answer, level, size, layer_count):
     pair = read_pair(question)
     check_pair(pair, level, size)
-    [(side, swatch)] = [(side, each) for side, each in pair.items() if smallest_loose_groups(each.top)]
+    [side] = [side for side, each in pair.items() if smallest_loose_groups(each.top)]
+    swatch = pair[side]
     task = read_task(question)
     directions = " ".join(texts(question))
     asks_for_top = TOP_LAYER in directions
@@ -107,15 +80,17 @@ def check_puzzle(question, answer, level, size, layer_count):
 
     [solved] = map(Picture, answer.find("g", "swatch"))
     assert solved.top == swatch.top
-    *layer_lists, repair_list = downward(answer.find("g", "listing"))
-    layers = [Picture(tray) for tray in downward(answer.find("g", "layer"))]
-    check_repairs(solved, repair_list)
-    check_layers(solved, layers, layer_lists)
-    check_colors(solved, layers, downward(own(answer, "rect")))
+    layers, repairs = layers_of(swatch.top), repairs_of(swatch.top)
+    check_answers(answer, solved, layers, repairs)
+
+    # A puzzle has several repairs, and its layers can be lifted off in just one order.
+    assert len(repairs) > 1
+    lifted = itertools.accumulate(map(frozenset, layers[:-1]), frozenset.union)
+    assert set(lifted) == smallest_loose_groups(swatch.top)
 
     # What README.md says is loose at each level.
     assert len(layers) == layer_count
-    shapes = [(len(layer.columns), len(layer.rows)) for layer in layers]
+    shapes = [(sum(map(str.isalpha, layer)), sum(map(str.isdigit, layer))) for layer in layers]
     match level:
         case "easy":
             assert shapes[0] in [(1, 0), (0, 1)]
@@ -127,8 +102,6 @@ def check_puzzle(question, answer, level, size, layer_count):
 
 def read_rows(page):
     """Returns a page's puzzles from the top down, once it's clear that none of them is hidden."""
-    paper = Box(*map(float, page.get("viewBox").split()))
-    assert paper.contains(page.box), "something is off the page"
     rows = downward(page.find("g", "puzzle"))
     for upper, lower in itertools.pairwise(rows):
         assert upper.box.bottom < lower.box.top
@@ -171,8 +144,7 @@ def check_run(level, size, seed, task=None):
     corner = f"{level}, {size} × {size}, seed {seed}" + (f", all to {task}" if task else "")
     for page in key, sheet:
         check_gradients(page)
-        check_lines_fit(page)
-        check_labels(page)
+        check_legible(page)
         assert corner in texts(page)
 
     questions = read_rows(sheet)

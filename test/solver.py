@@ -6,7 +6,9 @@ import itertools
 
 
 def threads_of(top):
-    return [list(dict.fromkeys(names)) for names in zip(*top)]
+    """Returns the warps and the wefts, each in the order of their names."""
+    warps, wefts = map(set, zip(*top))
+    return sorted(warps), sorted(wefts, key=int)
 
 
 def other(crossing, thread):
@@ -38,4 +40,9 @@ def layers_of(top):
 
 
 def repairs_of(top):
-    return ["".join(at) for at in top if not smallest_loose_groups({**top, at: other(at, top[at])})]
+    """Returns the names of the crossings where one swap makes the weave hold, in order."""
+    return [
+        "".join(at)
+        for at in itertools.product(*threads_of(top))
+        if not smallest_loose_groups({**top, at: other(at, top[at])})
+    ]
