@@ -94,6 +94,13 @@ def check(name, top):
     check_page(path, name, verdict, top, layers, repairs)
 
 
+def check_long_folder():
+    """The folder has to be cut short for a real disk to take the page's name."""
+    folder = "f" * 255
+    os.mkdir(folder)
+    assert run(f"{folder}/weave", ["x.", ".x"])[-1] == f"./carpet-check-{folder[:232]}-weave.svg"
+
+
 def chain(column, row):
     """A sound weave where lifting passes from each thread to just one more, which is slowest."""
     return column == row or column > row + 1
@@ -122,11 +129,6 @@ check("1" + "@" * 237, stacked("001" + "2" * 21, "0" * 22 + "22"))
 check("2" + "@" * 237, stacked("001" + "3" * 21, "0" * 21 + "233"))
 check("3" + "@" * 237, stacked("00112" + "4" * 19, "0" * 19 + "11344"))
 
-# The folder has to be cut short for a real disk to take the page's name.
-os.mkdir("f" * 255)
-cut_name = "f" * 232 + "-weave"
-assert run("f" * 255 + "/weave", ["x.", ".x"])[-1] == f"./carpet-check-{cut_name}.svg"
-
 for bits in range(16):
     check(f"smallest {bits}", weave(2, 2, lambda c, r: bits >> (2 * c + r) & 1))
 
@@ -137,3 +139,5 @@ for side in range(3, 25):
     sizes = rng.sample([side, rng.randint(2, side)], 2)
     across, down = [rng.choices(range(count), k=size) for size in sizes]
     check(f"random {side}", weave(*sizes, lambda c, r: across[c] < down[r] + rng.randrange(2)))
+
+check_long_folder()
