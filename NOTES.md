@@ -22,7 +22,7 @@ There are none.
 9. Every seed gives the same puzzles from version to version, so a key fits a sheet printed earlier.
 
 ## Other rules
-Puzzles
+Sheets and keys
 - Every hard row to mend warns that there may be more than two layers, and so does a row that asks for
   only the top layer.
 - Each row of the key says what its task was, and lists the repairs whatever that task is.
@@ -50,6 +50,8 @@ A check's report and page
   treadle. Both are numbered in order of first use, and a treadle's shafts ascend.
 - Any weave fits one printed page, and can be read. With more than three layers, the third tray and its
   list hold all the rest, and say so.
+- A tray's labels are upright, here and on a key. A weft's number is at its left end, or its right where
+  that's crowded.
 - A stray thread is listed even if it's in the middle or at the bottom: letters and then numbers, each in
   order. With none there's no list.
 - In a page's name, a dot that begins the file's name doesn't start an extension, and `anna//weave.txt`
@@ -67,7 +69,3 @@ Options and saving
 - A link out of the working folder is refused, for `--check` or `--out`. That exits with 1.
 - A printed path has one slash after the folder, even if `--out` ends with one. A name that isn't UTF-8 is
   saved rightly, but isn't printed exactly.
-
-Pages
-- Warps are lettered from the left and wefts numbered from the top, so a crossing has a name like C4.
-- A tray's labels are upright. A weft's number is at its left end, or its right where that's crowded.

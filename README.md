@@ -1,17 +1,39 @@
 # Will the Carpet Hold
 
-Some weaves look sound even though a group of threads could be lifted clean off the rest. This command
-makes a page of three such puzzles for a weaving class. Each is a look-alike pair of swatches, one sound
-and one separable. Students color the loose layer in two of them, and mend the third by changing one
-crossing. The answer key lists every repair, and shows the layers pulled apart. It also checks weaves
-that students design.
+This command makes puzzles for a weaving class, and checks the weaves that students design.
 
-    stet build
-    tmp/main
-    tmp/main --level hard --size 10 --seed 7 --out class
+Cloth has two sets of threads. The **warps** run from top to bottom, and the **wefts** run across them.
+Wherever a warp and a weft cross, one of them lies on top. This program letters the warps from the left
+and numbers the wefts from the top, so C4 is where the third warp crosses the fourth weft.
 
-Each run saves two SVG pages and prints their names, here `class/carpet-hard-10x10-7-key.svg` and
-`class/carpet-hard-10x10-7-sheet.svg`. Print them from a browser, on A4 or US Letter.
+Some weaves look sound even though a group of threads could be lifted clean off the rest. Such a group is
+**loose**, which means that it lies on top at every crossing with the other threads. A weave with no loose
+group **holds together**, and any other weave **lifts apart** into layers. A **repair** is a crossing
+where swapping over and under makes the whole weave hold.
+
+## Making a sheet
+Run these commands in the project's folder. The first builds the program as `tmp/main`.
+
+```sh
+stet build
+tmp/main --level hard --size 10 --seed 7 --out class
+```
+
+The program saves an answer key and a sheet, and prints their names. Open them in a browser, and print
+them on A4 or US Letter.
+
+```text
+class/carpet-hard-10x10-7-key.svg
+class/carpet-hard-10x10-7-sheet.svg
+```
+
+The sheet has three puzzles. Each is a pair of square swatches that look alike, but only one of the two
+holds together. Students color the loose layer in the first two puzzles, and mend the third by finding a
+repair. The key lists every repair, and shows the layers pulled apart.
+
+You can leave out any option, but you can't give one twice. `--size` is the number of threads each way,
+from 6 to 12. Without `--seed` you get new puzzles, and the page shows the seed that makes them again.
+Without `--out` the pages go in the current folder. `--level` sets how well the loose layer is hidden:
 
 | `--level` | Default size | What's loose |
 |-|-|-|
@@ -19,46 +41,74 @@ Each run saves two SVG pages and prints their names, here `class/carpet-hard-10x
 | `medium` (the default) | 7 × 7 | Two warps and two wefts, woven only with each other |
 | `hard` | 8 × 8 | One of two interleaved cloths, or one of three in the third pair |
 
-`--size` is from 6 to 12. Without `--seed` you get new puzzles, and the page shows the seed that makes
-them again. An option that's given twice is refused.
+### One task for a whole sheet
+```sh
+tmp/main --seed 3 --task color --out class
+tmp/main --seed 3 --task mend --out class
+```
 
-## One task for a whole sheet
-    tmp/main --seed 3 --task color
-    tmp/main --seed 3 --task mend
-
-All three rows then set that task. The swatches are the same as without `--task`, so a class can mend
-those that it colored the week before. The task is in the top corner of both pages, and in their names,
-as in `carpet-medium-7x7-3-mend-sheet.svg`.
+With `--task`, all three puzzles set that task. The swatches are the same as without it, so a class can
+mend those that it colored the week before. The task follows the seed in the top corner of both pages, as
+in `seed 3, all to mend`, and in their names, as in `carpet-medium-7x7-3-mend-sheet.svg`.
 
 A hard sheet's third swatch has three layers, so the top two together are loose too. With `--task color`
-that row asks for only the top layer, the smallest group that lifts off, so that it has one right answer.
+that puzzle asks for only the top layer, the smallest group that lifts off, so that it has one right answer.
 
-## Checking a weave of your own
-    tmp/main --check double.txt --out class
+## Checking a weave
+Write the weave in a file, as a grid or as a loom draft. It can have 2 to 24 warps and 2 to 24 wefts.
 
-A run checks one file, which gives 2 to 24 warps and 2 to 24 wefts in either of two forms. A grid has a
-line for each weft from the top, with `x` where the warp is on top and `.` where the weft is:
+A **grid** has a line for each weft from the top, with `x` where the warp is on top and `.` where the weft
+is. These commands write a grid and check it:
 
-    x...
-    xxx.
-    ..x.
-    x.xx
+```sh
+cat > double.txt <<EOF
+x...
+xxx.
+..x.
+x.xx
+EOF
+tmp/main --check double.txt --out class
+```
 
-A loom draft gives each warp's shaft from the left, the shafts that each treadle raises (`-` for none),
-and each weft's treadle from the top, or several joined by `+`. Shafts and treadles run from 1 to 24.
-The report ends with such a draft, and then the name of a page that shows the weave and its answers:
+The report gives the verdict, the layers from the top down, the repairs, and a loom draft for the weave.
+Its last line names a page that shows the weave and its answers. The page also lists any stray threads,
+which are threads that are layers by themselves.
 
-    4 warps, 4 wefts: lifts apart
-    layer 1: A C 1 3
-    layer 2: B D 2 4
-    repairs: A2 A4 B1 B3 C2 C4 D1 D3
-    threading: 1 2 3 4
-    tie-up: 1 1+2+3 3 1+3+4
-    treadling: 1 2 3 4
-    class/carpet-check-double.svg
+```text
+4 warps, 4 wefts: lifts apart
+layer 1: A C 1 3
+layer 2: B D 2 4
+repairs: A2 A4 B1 B3 C2 C4 D1 D3
+threading: 1 2 3 4
+tie-up: 1 1+2+3 3 1+3+4
+treadling: 1 2 3 4
+class/carpet-check-double.svg
+```
 
-A weave that `holds together` has no layers or repairs listed. The page also lists any stray threads,
-which are layers by themselves.
+A **loom draft** says how to set up a loom, where each warp is threaded on a shaft, and pressing a treadle
+raises some of the shafts. Shafts and treadles are numbered from 1 to 24. A draft has three lines:
+- The threading gives each warp's shaft, from the left.
+- The tie-up gives the shafts that each treadle raises, joined by `+`, or `-` if it raises none.
+- The treadling gives each weft's treadle, from the top, or several treadles joined by `+`.
+
+```sh
+cat > twill.txt <<EOF
+threading: 1 2 3 4 1 2
+tie-up: 1+2 2+3 3+4 1+4
+treadling: 1 2 3 4
+EOF
+tmp/main --check twill.txt --out class
+```
+
+This weave holds together, so its report has no layers or repairs.
+
+```text
+6 warps, 4 wefts: holds together
+threading: 1 2 3 4 1 2
+tie-up: 1+2 2+3 3+4 1+4
+treadling: 1 2 3 4
+class/carpet-check-twill.svg
+```
 
 ### Slips that are caught, and those that aren't
 A bad file gets no report and no page, and the message names the first line at fault. These rules keep
@@ -77,64 +127,42 @@ one weave from being taken for another, but each has a limit:
   NAME past 238 bytes is cut short. Checking a file again replaces its page. Files that come to the same
   NAME share a page, as `week1/anna/weave.txt`, `week2/anna/weave.txt` and `anna-weave.txt` do.
 
-## What's proved
-The proofs cover what the program works out, and the order in which it saves and prints. Reading the
-options or a student's file, drawing the pages and wording the report are only tested.
+## How far you can trust it
+What the program works out is proved, and what it reads, draws and words is only tested. `stet prove`
+checks the proofs, and `stet test --scripts` runs the tests, for which you need Python 3.10 or later.
 
-A group of threads is loose if it lies on top at every crossing with the rest. For any weave, these
-answers are always found, and are right:
-- It holds together exactly when no group is loose.
-- Each thread is in one layer, no layer is held down by a lower one, and none could be pulled apart
-  further. So the top one of several is loose, and the top one of two is the only loose group.
-- The repairs are exactly the crossings where one swap makes it hold, each given once.
+### What's proved
+- **The answers.** For any weave, the verdict, the layers and the repairs are always found, and are right.
+  Each thread is in one layer, no layer is held down by a lower one, and none could be pulled apart
+  further. Every repair is given once, and nothing else is given as one.
+- **A check.** The stray threads are exactly the layers of one thread, and include every thread that can be
+  lifted off alone. The loom draft that's worked out weaves exactly the cloth that was read.
+- **The puzzles.** The search for them ends, either with an error or with three puzzles of the size and
+  tasks that were asked for. `--task` changes no swatch, nor its order or side, and the file names that
+  are worked out for one task differ from those for the other, or for none.
+- **The order of saving.** A sheet is drawn only after its key has been saved, and nothing goes to standard
+  output while the two are being saved. A check prints no report until a page has been saved, and saves no
+  page for a file that's refused.
 
-For any weave that's checked:
-- The report and the page are made from those answers.
-- The stray threads are exactly the layers of one thread. They include every thread that can be lifted
-  off alone.
-- The draft that's worked out weaves exactly that cloth, crossing for crossing.
-- No report is printed until a page has been saved, and no page is saved for a file that's refused.
-
-For any level, size and seed:
-- The search for puzzles ends, either with an error or with three puzzles of that size: two to color
-  and then one to mend, or all with the task that was chosen. That their loose layers fit the level, as
-  in the table above, is only tested.
-- The pairs are the same with either task as with none, in the same order and on the same sides.
-- The file names that are worked out for one task differ from those for the other, and from those for
-  none. That the pages are saved under those names, and so don't replace each other, is only tested.
-- A sheet is drawn only after the key to the same puzzles has been saved.
-- Nothing goes to standard output while those two are being saved, so a closed pipe can't cost a page.
-
-A sheet's three puzzles aren't proved to differ, and on a rare sheet two have the same swatch.
-
-## What's checked on every run
+### What's checked on every run
 The swatches are random, so each pair is checked before it's drawn, and the program stops if one fails.
-It's proved that no pair can skip this check, and that in one that passes:
-- One swatch holds and the other doesn't, and there's at least one repair.
-- The two are of one size, show the same amount of warp, and differ at just four crossings, of which one
-  is a repair.
-- A row to color has one right answer. Either its swatch has just one loose group, or the row is to ask
-  for the top layer, which is part of every loose group. The second happens only with `--task color`.
-- On a hard sheet, each thread of both swatches goes both over and under.
+It's proved that no pair can skip this check, and that these are true of one that passes:
+- **The pair is fair.** One swatch holds, and the other lifts apart and has a repair. They're of one size,
+  show the same amount of warp, and differ at just four crossings, of which one is a repair.
+- **There's one right way to color it.** Either the swatch has just one loose group, or the puzzle is to
+  ask for the top layer, which is part of every loose group. That happens only with `--task color`.
+- **A hard pair has no obvious thread.** Each thread of both swatches goes both over and under.
 
-## What's only tested
-- That the pages show those weaves and answers. test/sheets.py, which needs Python 3.10 or later, solves
-  sheets of each level, size and task from the drawn ribbons alone. By where each mark lands on the
-  page, it checks the top corner, that the directions leave one way to color, and the key's tasks, sides,
-  lists, dots, colors and order of layers. It checks that each line of text fits, in Helvetica or Arial,
-  and that the labels are upright and apart. It doesn't render the page.
-- That a student's file is read rightly, that a bad one is refused at its first fault, and that the
-  printed draft reads back as the same weave. That includes the three slips above. For a grid, it's
-  proved that there are as many wefts as rows, and as lines from the first row to the last. Finding the
-  rows and their line numbers is only tested.
-- That each student's page has its own name and weave, even when several are checked at once.
-- That a check's report and page give its answers, with tied layers and strays in order and the draft
-  numbered by first use. test/checks.py compares both with its own solver, for about 50 weaves. Those
-  include the fullest pages and the slowest weaves known, which have to take under two seconds.
-- That each thread is drawn from end to end, with a sheen, and with shadows where it goes under.
-- That a pair which passes the check is always found, that its layers are as the table above says, and
-  that a hard pair's longest floats are alike, for a few pairs of each size. A rare pair's aren't.
-- That a seed's puzzles don't change unnoticed, for a seed at each level's default size, at size 6, and
-  on a hard sheet at size 12.
-- The options, the wording of the file names and the exit codes, and that a crash or a failing disk never leaves half
-  a page, or a sheet without its key.
+### What's only tested
+- **Reading.** Tests cover the options, the exit codes and the reading of a student's file, with its slips.
+  They also read printed drafts back. It's proved that a grid has a weft for each line from its first row
+  to its last, but finding those rows is only tested.
+- **The pages and the report.** test/sheets.py solves sheets of every level, size and task from the drawn
+  ribbons alone, and checks their keys. test/checks.py compares about 50 reports and pages with the same
+  separate solver, and allows each two seconds. Both check that the text fits, but neither renders a page.
+- **The choice of puzzles.** For a few seeds, tests check that a fair pair is found, that its layers fit its
+  level, and that the puzzles are those of earlier versions. They also check that a hard pair isn't given
+  away by its longest float, which is a stretch where a thread stays over or under. A rare pair is, and a
+  rare sheet repeats a swatch (hard, size 6, seed 16804).
+- **Saving.** Tests check that each page is saved under its own name, even when several runs save at once,
+  and that a crash or a failing disk never leaves half a page, or a sheet without its key.
